@@ -1,0 +1,40 @@
+// Adds up expected species. Chances are whole millionths here, so that the sums are exact.
+
+pub const certain = 1_000_000
+
+pub type Chance = Int where 0 <= it <= certain
+
+// What each stop of a route adds to the chance of finding one species.
+pub type Tally { pub readonly gains: List<Chance> = [], pub readonly found: Chance = 0 }
+  // A species adds at most one to the total, however many stops offer it.
+  claim @gains.sum() == @found and @gains.sum() <= certain
+
+pub fn Tally.new() -> Tally {
+  claim result.gains.is_empty()
+
+  Tally {}
+}
+
+// Adds the next stop. `chance` is that of finding the species there, if it's still missing.
+pub fn Tally.add_stop(edit self, chance: Chance) {
+  // The stop is credited only for the part that earlier stops missed.
+  claim @gains == old @gains + [(certain - old @found) * chance / certain]
+
+  // One more stop never makes a species less likely, and never adds more than it offers.
+  claim old @found <= @found <= old @found + chance
+
+  gain = (certain - @found) * chance / certain
+  @gains.push(gain)
+  @found += gain
+}
+
+// The expected number of species, in millionths, given one tally for each.
+pub fn expected_total(tallies: [Tally]) -> Int {
+  claim result == tallies.sum(tally => tally.gains.sum())
+  claim 0 <= result <= tallies.size * certain
+
+  tallies.sum(tally => tally.found)
+}
+
+// The part of the expected total that one stop adds, in millionths.
+pub fn expected_at(tallies: [Tally], stop: Size) -> Int { tallies.sum(tally => tally.gains[stop]) }
