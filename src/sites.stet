@@ -1,0 +1,80 @@
+// The places in sites.csv, with their opening hours on the big day.
+import unicode
+import ./clock { Minutes, Span }
+import ./nesting
+import ./sheet { Sheet }
+import ./sun { Sun }
+import ./tides
+
+pub data Site {
+  name: Text,
+  hours: List<Span>,  // These are in order of opening, and empty if it's closed all day.
+  nesting: nesting.Closure = :no_closure,
+  usual_tide: tides.Stage? = none,  // This is none if the tide doesn't matter there.
+}
+
+// How the other files refer to a site.
+pub type Key = distinct Text
+
+pub fn key_of(name: Str) -> Key { Key(unicode.name_key(name)) }
+
+pub fn Site.key(self) -> Key { key_of(@name) }
+
+pub fn parse(text: Str, today: Sun) -> List<Site> {
+  var rows = Sheet(text), all = List<Site>(), keys = Set<Key>()
+  site_column = rows.column(["site"])
+  hours_column = rows.column(["hours"])
+
+  // These two are required even if they're empty, or a misspelled heading would go unnoticed.
+  nesting_column = rows.column(["nesting"])
+  tide_column = rows.column(["tide"])
+
+  while rows.next() {
+    name = rows.cell(site_column)
+    if name.is_empty() { fail rows.bad_cell(site_column, "a name") }
+    if not keys.add(key_of(name)) { fail rows.mistake("\"{name}\" is listed twice") }
+    hours = parse_hours(rows.cell(hours_column), today) else fail rows.bad_cell(
+      hours_column,
+      "always, closed, or times within one day such as 00:00-02:00; sunrise-17:00; 19:00-dusk",
+    )
+    closure = nesting.parse(rows.cell(nesting_column))
+      else fail rows.bad_cell(nesting_column, "empty, no, yes, or dates such as Apr 1 to Aug 31")
+    usual_tide = tides.Stage.from_name(rows.cell(tide_column).lower_ascii())
+    if usual_tide is none and not rows.cell(tide_column).is_empty() {
+      fail rows.bad_cell(tide_column, "empty, low, rising, high or falling")
+    }
+
+    all.push(Site { name, hours, nesting: closure, usual_tide })
+  }
+
+  all
+}
+
+fn parse_hours(text: Str, today: Sun) -> List<Span>? {
+  lower = text.lower_ascii()
+  if lower == "always" { return [Span { start: 0, end: clock.minutes_per_day }] }
+  if lower == "closed" { return [] }
+
+  var hours = List<Span>()
+  for range in lower.split(';') {
+    (opens, some(closes)) = range.cut('-') else return none
+    start = try parse_bound(opens.trim(), today)
+    end = try parse_bound(closes.trim(), today)
+    if start < end {
+      hours.push(Span { start, end })
+    } else if clock.parse(opens.trim()) is not none and clock.parse(closes.trim()) is not none {
+      // 9:00-5:00 probably isn't overnight. But 18:00-dusk is simply no time at all in winter.
+      return none
+    }
+  }
+
+  hours.sorted_by(span => span.start)
+}
+
+fn parse_bound(text: Str, today: Sun) -> Minutes? {
+  match text {
+    "sunrise" => today.sunrise
+    "dusk" => today.dusk
+    else => clock.parse(text)
+  }
+}

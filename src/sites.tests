@@ -1,0 +1,48 @@
+const headings = "site,hours,nesting,tide\n"
+const winter = Sun { sunrise: 440, dusk: 1035 }
+
+fn hours_of(text: Str) -> List<(Int, Int)>? {
+  parse_hours(text, winter).map(hours => hours.map(span => (Int(span.start), Int(span.end))))
+}
+
+test "reads every column" {
+  expect parse(headings + "Mud Flats,06:00-10:00,yes,Low\nHome,closed\n", winter) == [
+    Site {
+      name: "Mud Flats",
+      hours: [Span { start: 360, end: 600 }],
+      nesting: :until_further_notice,
+      usual_tide: :low,
+    },
+    Site { name: "Home", hours: [] },
+  ]
+}
+
+test "hours can follow the sun, and can have gaps" {
+  expect hours_of("Always") == [(0, 1440)]
+  expect hours_of("sunrise-dusk") == [(440, 1035)]
+  expect hours_of("2:00 pm - 4:00 pm; 0:00-2:00") == [(0, 120), (840, 960)]
+  expect hours_of("06:00-08:00; 18:00-dusk") == [(360, 480)]
+}
+
+test "doubtful hours are refused" {
+  expect hours_of(each("", "9:00-5:00", "9:00-9:00", "9-17", "9:00", "sunrise-sunset")) is none
+}
+
+test "a site can't be listed again without its closure" {
+  expect parse(headings + "Spit,always,yes\n SPIT ,always,no\n", winter) fails sheet.Mistake {
+    line: 3,
+    message: "\"SPIT\" is listed twice",
+  }
+}
+
+test "a misspelled heading doesn't hide the closures" {
+  expect parse("site,hours,nestnig,tide\nSpit,always,yes,\n", winter) fails sheet.Mistake {
+    line: 1,
+    message: "there's no column for \"nesting\"",
+  }
+}
+
+test "a bad cell is refused" {
+  row = each(",always,,", "Spit,,,", "Spit,always,terns,", "Spit,always,,ebb")
+  expect parse(headings + row, winter) fails sheet.Mistake { line: 2, .. }
+}
