@@ -1,0 +1,30 @@
+// The big day, and the sites that may be used on it. The planner knows of no other sites, so it
+// can't stop at a closed one or drive through it.
+import time { Date }
+import ./nesting
+import ./roads { Drives, Roads }
+import ./sites { Site }
+import ./sun { Sun }
+
+pub type Day {
+  pub readonly date: Date,
+  pub readonly sun: Sun,
+  pub readonly sites: List<Site>,
+  pub readonly roads: Roads,
+}
+  claim every site in @sites { not nesting.is_in_force(site.nesting, @date) }
+
+pub fn Day.new(date: Date, sun: Sun, all_sites: [Site], drives: Drives) -> Day {
+  claim result.date == date and result.sun == sun
+
+  // The day has just the sites that have hours and no nesting closure.
+  claim every site in result.sites { all_sites.has(site) and not site.hours.is_empty() }
+  claim every site in all_sites {
+    if not site.hours.is_empty() and not nesting.is_in_force(site.nesting, date) {
+      result.sites.has(site)
+    }
+  }
+
+  open_sites = all_sites.filter(site => not site.hours.is_empty() and not site.nesting.covers(date))
+  Day { date, sun, roads: Roads(drives, open_sites), sites: open_sites }
+}

@@ -1,0 +1,87 @@
+// Puts a list of visits on the clock. The search may wish for anything, and the route that comes
+// out of here can always be followed.
+import ./clock { Minutes, Span }
+import ./day { Day }
+import ./nesting
+
+// It isn't worth getting out of the car for less.
+pub const shortest_stay = 5
+
+pub type Stay = Int where shortest_stay <= it <= clock.minutes_per_day
+
+// A wish to watch at one of the day's sites for this long, at some time `during` this span.
+pub data Wish { site: Size, stay: Stay, during: Span }
+
+// `drive` is the time that it takes to get here from the stop before.
+pub data Stop { site: Size, drive: Minutes, watch: Span }
+
+// The site is open from the first minute of the visit to the last, and has no nesting closure.
+pub spec fn is_allowed(today: Day, stop: Stop) -> Bool {
+  stop.site < today.sites.size
+    and not nesting.is_in_force(today.sites[stop.site].nesting, today.date)
+    and any open in today.sites[stop.site].hours {
+      open.start <= stop.watch.start and stop.watch.end <= open.end
+    }
+}
+
+// There's time for each drive, and the last visit is over by dusk.
+pub spec fn fits_before(dusk: Int, stops: [Stop]) -> Bool {
+  every i, stop in stops {
+    (if i == 0 { 0 } else { stops[i - 1].watch.end }) + stop.drive <= stop.watch.start
+      and stop.watch.end <= dusk
+  }
+}
+
+// Starts each visit as early as it can. One that would run past closing time or dusk is cut short,
+// and one that can't be reached or has no room is left out.
+pub fn lay_out(today: Day, wishes: [Wish]) -> List<Stop> {
+  claim every stop in result { is_allowed(today, stop) }
+  claim fits_before(today.sun.dusk, result)
+  claim every i in 1..result.size {
+    today.roads.minutes(result[i - 1].site, result[i].site) == result[i].drive
+  }
+
+  // The birder is never in two places at once.
+  claim every i in 0..result.size {
+    every j in 0..i { result[j].watch.end <= result[i].watch.start }
+  }
+
+  var stops = List<Stop>()
+  for wish in wishes {
+    var drive: Minutes = 0, arrival = 0
+    if stops.last() is some(last) {
+      drive = today.roads.minutes(last.site, wish.site) else continue
+      arrival = last.watch.end + drive
+    }
+
+    earliest = max(arrival, wish.during.start)
+    latest = min(today.sun.dusk, wish.during.end)
+    watch = first_opening(today.sites[wish.site].hours, earliest, latest, wish.stay) else continue
+    stops.push(Stop { site: wish.site, drive, watch })
+  }
+
+  stops
+}
+
+fn first_opening(hours: [Span], earliest: Int, latest: Minutes, stay: Stay) -> Span? {
+  claim if result is some(watch) {
+    earliest <= watch.start
+      and watch.end <= latest
+      and any open in hours { open.start <= watch.start and watch.end <= open.end }
+  }
+
+  // A visit is only turned down if there's no room for the shortest one.
+  claim if result is none {
+    every open in hours {
+      min(latest, open.end) - max(earliest, open.start) < shortest_stay
+    }
+  }
+
+  for open in hours {
+    start = max(earliest, open.start)
+    end = min(latest, open.end)
+    if start <= end - shortest_stay { return Span { start, end: min(end, start + stay) } }
+  }
+
+  none
+}
