@@ -1,0 +1,57 @@
+// Accounts for every minute from midnight to dusk. The itinerary has a line for each entry.
+import ./clock { Minutes, Span }
+import ./route { Stop }
+
+// A drive and a watch hold the position of the stop that they belong to.
+pub type Activity = drive(Size) | wait | watch(Size)
+
+pub data Entry { activity: Activity, span: Span }
+
+// The entries run from midnight to `end`, with no gap and no overlap.
+spec fn fills(entries: [Entry], end: Int) -> Bool {
+  (every i, entry in entries {
+    entry.span.start == if i == 0 { 0 } else { entries[i - 1].span.end }
+  }) and end == if entries.is_empty() { 0 } else { entries[entries.size - 1].span.end }
+}
+
+spec fn agrees_with(stops: [Stop], entry: Entry) -> Bool {
+  match entry.activity {
+    :drive(i) => i < stops.size and entry.span.end - entry.span.start == stops[i].drive
+    :wait => true
+    :watch(i) => i < stops.size and entry.span == stops[i].watch
+  }
+}
+
+// The birder leaves each stop as soon as it's over, and does any waiting at the next one.
+pub fn of(stops: [Stop], dusk: Minutes) -> List<Entry> {
+  proved require route.fits_before(dusk, stops)
+  claim fills(result, dusk)
+  claim result.sum(entry => entry.span.end - entry.span.start) == dusk
+  claim every entry in result { agrees_with(stops, entry) }
+
+  // No visit or drive is left out, or passed off as waiting.
+  claim every i, stop in stops {
+    result.has(Entry { activity: :watch(i), span: stop.watch })
+      and (stop.drive == 0 or any entry in result { entry.activity == :drive(i) })
+  }
+
+  var entries = List<Entry>(), now: Minutes = 0
+  for i, stop in stops {
+    invariant now == if i == 0 { 0 } else { stops[i - 1].watch.end }
+    invariant fills(entries, now)
+    invariant entries.sum(entry => entry.span.end - entry.span.start) == now
+
+    arrival = now + stop.drive
+    add(edit entries, :drive(i), now, arrival)
+    add(edit entries, :wait, arrival, stop.watch.start)
+    add(edit entries, :watch(i), stop.watch.start, stop.watch.end)
+    now = stop.watch.end
+  }
+
+  add(edit entries, :wait, now, dusk)
+  entries
+}
+
+fn add(edit entries: List<Entry>, activity: Activity, start: Minutes, end: Minutes) {
+  if start < end { entries.push(Entry { activity, span: Span { start, end } }) }
+}
