@@ -1,0 +1,48 @@
+import ./helpers { date }
+
+const headings = "site,date,time,minutes,species\n"
+
+fn history_of(text: Str) -> History {
+  parse(text, [Site { name: "Marsh", hours: [] }], Season { big_day: date("2027-05-15"), days: 21 })
+}
+
+test "rows of one outing make one checklist, which has each species once" {
+  history = history_of(
+    headings + """
+      Marsh,2026-05-10,06:00,30,Sora; Mallard; gull sp.;
+      Marsh,2026-05-11,06:00,30,
+      marsh,2026-05-10,6:00,30,sora;Osprey
+      """
+  )
+  expect history.species == ["Sora", "Mallard", "Osprey"]
+  expect history.checklists.map(checklist => checklist.found.keys()) == [[0, 1, 2], []]
+  expect history.uncounted_names.keys() == ["gull sp."]
+}
+
+test "reads eBird's export, and skips what says nothing about the big day" {
+  history = history_of("""
+    Submission ID,Common Name,Count,Location,Date,Time,Duration (Min),All Obs Reported,Comments
+    S1,Sora,X,Marsh,2026-04-24,06:15 PM,45,1
+    S2,Sora,1,Marsh,2026-04-23,06:15 PM,45,1
+    S3,Sora,1,Marsh,2027-05-16,06:15 PM,45,1
+    S4,Sora,1,"Back yard, Ohio",2026-05-15,06:15 PM,45,1
+    S5,Sora,1,Marsh,2026-05-15,06:15 PM,45,0
+    S6,Sora,1,Marsh,2026-05-15,,45,1
+    S7,Sora,1,Marsh,2026-05-15,06:15 PM,0,1
+    S8,Sora,1,Marsh,2026-05-15,06:15 PM
+    """)
+  expect history.checklists.map(checklist => checklist.outing)
+    == [Outing { site: sites.key_of("Marsh"), date: date("2026-04-24"), start: 1095, minutes: 45 }]
+  expect SkipReason.all.map(reason => history.skipped_rows.get(reason) else 0) == [1, 1, 1, 1, 3]
+  expect history.unknown_sites.keys() == ["Back yard, Ohio"]
+}
+
+test "a cell that can't be read is refused" {
+  row = each(
+    "5/10/26,06:00,30,Sora",
+    "2026-05-10,dawn,30,Sora",
+    "2026-05-10,06:00,-5,Sora",
+    "2026-05-10,06:00,30,Sora,Mallard",
+  )
+  expect history_of("{headings}Marsh,{row}\n") fails sheet.Mistake { line: 2, .. }
+}
