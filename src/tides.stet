@@ -46,8 +46,9 @@ pub fn parse(text: Str) -> TideTable {
 
 pub fn TideTable.on(self, date: Date) -> List<Turn> { @by_date.get(date) else [] }
 
-// Returns none for a date that has no tides listed.
-pub fn TideTable.phase(self, date: Date, time: Minutes) -> F64? {
+// `time` is in minutes from that date's start, and may run past its end. Returns none for a date
+// that has no tides listed.
+pub fn TideTable.phase(self, date: Date, time: Int) -> F64? {
   turns = try @by_date.get(date)
   passed = turns.partition_point(turn => turn.time <= time)
   from = turns[max(passed - 1, 0)]
