@@ -1,9 +1,12 @@
 import time { Date }
+import ./checklists
 import ./clock { Minutes, Span }
 import ./day { Day }
+import ./forecast { Forecast }
 import ./roads
 import ./sites
 import ./sun { Sun }
+import ./tides
 
 pub fn date(text: Str) -> Date { Date.parse(text) else panic("that's not a date") }
 
@@ -17,4 +20,19 @@ pub fn may_day(site_rows: Str, drive_rows: Str = "") -> Day {
   all_sites = sites.parse("site,hours,nesting,tide\n{site_rows}", today)
   drives = roads.parse("from,to,minutes\n{drive_rows}", all_sites)
   Day(date("2027-05-15"), today, all_sites, drives)
+}
+
+// The forecast from these rows of checklists.csv. Low tide is at 09:00, and high tide at 15:00.
+pub fn forecast_for(today: Day, checklist_rows: Str) -> Forecast {
+  season = checklists.Season { big_day: today.date, days: 21 }
+  history =
+    checklists.parse("site,date,time,minutes,species\n{checklist_rows}", today.sites, season)
+  suns = sun.parse("date,sunrise,dusk\n2027-05-15,06:00,20:00\n")
+  tide_table = tides.parse("date,time,tide\n2027-05-15,09:00,low\n2027-05-15,15:00,high\n")
+  Forecast(today, history, suns, tide_table)
+}
+
+// Rows of checklists.csv for the same half hour on 15 May, in `count` years up to 2026.
+pub fn yearly(count: Size, site: Str, time: Str, birds: Str) -> Text {
+  List.filled_by(count, ago => "{site},{2026 - ago}-05-15,{time},30,{birds}\n").join("")
 }

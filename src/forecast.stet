@@ -1,0 +1,144 @@
+// Estimates the chance of each species by site and time.
+//
+// Watching builds up the *odds* of finding a species, so much per minute, and odds of x are a
+// chance of x / (1 + x). So a longer stay gives less and less, and never a certainty. Visits to one
+// site add their odds, as the bird may not be there that day, and different sites are independent.
+import ./checklists { Checklist, History }
+import ./clock { Minutes, Span }
+import ./conditions { Conditions }
+import ./day { Day }
+import ./sites { Key }
+import ./sun { SunTable }
+import ./tides { TideTable }
+
+// The odds per minute are steady within a slot. The last slot begins at the end of the day.
+const slot_minutes = 15
+const slot_count = clock.minutes_per_day / slot_minutes + 1
+
+// Each estimate includes this much of an imaginary checklist with no birds, so thin evidence gives
+// a low chance.
+const doubt = 0.5
+
+// At an hour that no checklist is near, all of a site's checklists together count for this much of
+// one. It doesn't grow with their number, as a hundred dawns say no more about noon than ten do.
+const off_hour_evidence = 0.15
+
+// `outlooks` has one for each of the day's sites.
+pub data Forecast { species: List<Text>, outlooks: List<Outlook> }
+
+// What one site offers. The two tables have a row for each slot, with a cell for each of `species`.
+pub type Outlook {
+  pub readonly checklist_count: Size,
+  pub readonly species: List<Size>,  // These are positions in the forecast's `species`.
+  pub readonly worthwhile: Span?,    // It offers nothing outside this span.
+  odds_per_minute: List<F64>,
+  odds_since_midnight: List<F64>,
+}
+
+// A checklist, with its species as positions in the outlook's `species`.
+data Evidence { conditions: Conditions, minutes: F64, found: List<Size> }
+
+pub fn Forecast.new(
+  today: Day,
+  history: History,
+  suns: SunTable,
+  tide_table: TideTable,
+) -> Forecast {
+  var by_site = Map<Key, List<Checklist>>()
+  for checklist in history.checklists {
+    by_site.get_or_insert(checklist.outing.site, []).push(checklist)
+  }
+
+  outlooks = today.sites.map(site => {
+    var positions = Map<Size, Size>(), evidence = List<Evidence>()
+    for checklist in by_site.get(site.key()) else [] {
+      var found = List<Size>()
+      for number in checklist.found { found.push(positions.get_or_insert(number, positions.size)) }
+      evidence.push(Evidence {
+        conditions: conditions.during(checklist.outing, site, suns, tide_table),
+        minutes: F64(checklist.outing.minutes),
+        found,
+      })
+    }
+
+    slots = List.filled_by(slot_count, slot => {
+      middle = min(slot * slot_minutes + slot_minutes / 2, clock.minutes_per_day)
+      now = conditions.at(site, middle, today.sun, tide_table.phase(today.date, middle))
+      estimate_odds_per_minute(evidence, positions.size, now)
+    })
+
+    Outlook(evidence.size, positions.keys(), slots)
+  })
+
+  Forecast { species: history.species, outlooks }
+}
+
+// The odds per minute are the checklists that had the species, over the minutes of those that
+// didn't. So if k of n like checklists of one length had it, such a visit has k chances in n +
+// doubt.
+fn estimate_odds_per_minute(
+  evidence: [Evidence],
+  species_count: Size,
+  now: Conditions,
+) -> List<F64> {
+  var hits = List.filled(species_count, 0.0), hit_minutes = List.filled(species_count, 0.0)
+  var all_weight = 0.0, all_minutes = 0.0
+  same_light_count = evidence.count(past => past.conditions.is_dark == now.is_dark)
+  if same_light_count == 0 { return hits }
+
+  for past in evidence {
+    weight = now.likeness(past.conditions, off_hour_evidence / F64(same_light_count))
+    all_weight += weight
+    all_minutes += weight * past.minutes
+    for position in past.found {
+      hits[position] += weight
+      hit_minutes[position] += weight * past.minutes
+    }
+  }
+
+  doubt_minutes = doubt * all_minutes / all_weight
+  List.filled_by(species_count, i => hits[i] / (all_minutes - hit_minutes[i] + doubt_minutes))
+}
+
+fn Outlook.new(checklist_count: Size, take species: List<Size>, slots: [List<F64>]) -> Outlook {
+  var odds_per_minute = List<F64>(), odds_since_midnight = List<F64>()
+  var so_far = List.filled(species.size, 0.0)
+  for rates in slots {
+    odds_per_minute.extend(rates)
+    odds_since_midnight.extend(so_far)
+    for i, rate in rates { so_far[i] += rate * F64(slot_minutes) }
+  }
+
+  Outlook {
+    checklist_count,
+    species,
+    worthwhile: worthwhile_span(slots[..slot_count - 1]),
+    odds_per_minute,
+    odds_since_midnight,
+  }
+}
+
+fn worthwhile_span(slots: [List<F64>]) -> Span? {
+  first = try slots.find_where(rates => rates.any(rate => rate > 0.0))
+  last = try slots.find_last_where(rates => rates.any(rate => rate > 0.0))
+  Span { start: first * slot_minutes, end: (last + 1) * slot_minutes }
+}
+
+// Adds the odds that a visit builds up to `odds`, which has a cell for each of `species`.
+pub simd fn Outlook.add_odds(self, watch: Span, edit odds: [F64]) {
+  require odds.size == @species.size
+
+  (start_odds, start_rates, start_minutes) = @slot_at(watch.start)
+  (end_odds, end_rates, end_minutes) = @slot_at(watch.end)
+  for i in 0..odds.size {
+    odds[i] += (end_odds[i] + end_rates[i] * end_minutes)
+      - (start_odds[i] + start_rates[i] * start_minutes)
+  }
+}
+
+// The slot's row of each table, and how many of its minutes have passed.
+inline fn Outlook.slot_at(self, time: Minutes) -> ([F64], [F64], F64) {
+  from = time / slot_minutes * @species.size
+  to = from + @species.size
+  (@odds_since_midnight[from..to], @odds_per_minute[from..to], F64(time % slot_minutes))
+}

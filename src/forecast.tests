@@ -1,0 +1,69 @@
+import ./helpers { forecast_for, may_day, span, yearly }
+
+// The chance of a bird on these visits to a site, in whole percent.
+fn percent(forecast: Forecast, bird: Str, visits: [Span], site: Size = 0) -> F64 {
+  outlook = forecast.outlooks[site]
+  position = outlook.species.find_where(number => forecast.species[number] == bird) else return 0.0
+  var odds = List.filled(outlook.species.size, 0.0)
+  for visit in visits { outlook.add_odds(visit, edit odds) }
+  (100.0 * odds[position] / (1.0 + odds[position])).round()
+}
+
+fn marsh(checklist_rows: Str) -> Forecast {
+  forecast_for(may_day("marsh,always\n"), checklist_rows)
+}
+
+test "a visit like the past ones has about their rate of success" {
+  forecast = marsh(yearly(10, "marsh", "07:00", "Mallard") + yearly(4, "marsh", "07:00", "Sora"))
+  expect percent(forecast, "Mallard", [span("07:00", "07:30")]) == 95.0  // 10 in 10.5
+  expect percent(forecast, "Sora", [span("07:00", "07:30")]) == 38.0     // 4 in 10.5
+}
+
+test "one sighting is no certainty" {
+  expect percent(marsh(yearly(1, "marsh", "07:00", "Sora")), "Sora", [span("07:00", "07:30")])
+    == 67.0
+}
+
+test "a longer stay gives less and less, and splitting it gains nothing" {
+  forecast = marsh(yearly(10, "marsh", "07:00", "") + yearly(4, "marsh", "07:00", "Sora"))
+  expect percent(forecast, "Sora", [span("06:45", "07:15")]) == 38.0
+  expect percent(forecast, "Sora", [span("06:45", "07:45")]) == 55.0
+  expect percent(forecast, "Sora", [span("06:45", "07:02"), span("07:02", "07:45")]) == 55.0
+}
+
+test "owls stay in the night, and warblers in the day" {
+  forecast = marsh(yearly(9, "marsh", "04:30", "Owl") + yearly(9, "marsh", "05:30", "Warbler"))
+  expect percent(forecast, "Owl", [span("04:00", "04:30")]) > 90.0
+  expect percent(forecast, "Owl", [span("05:15", "20:00")]) == 0.0
+  expect percent(forecast, "Warbler", [span("00:00", "05:15")]) == 0.0
+}
+
+test "many lists at dusk don't promise a woodcock at noon" {
+  forecast = marsh(yearly(each(3, 300), "marsh", "19:30", "Woodcock"))
+  expect percent(forecast, "Woodcock", [span("12:00", "12:30")]) == 23.0  // 0.15 in 0.65
+  expect forecast.outlooks[0].worthwhile == span("05:15", "24:00")
+}
+
+test "a mudflat is good at its tide, though the lists are from another hour" {
+  forecast = forecast_for(may_day("flats,always,,low\n"), yearly(20, "flats", "11:45", "Dunlin"))
+  expect percent(forecast, "Dunlin", [span("08:45", "09:15")]) > 60.0
+  expect percent(forecast, "Dunlin", [span("14:45", "15:15")]) == 0.0
+}
+
+test "a site offers just the birds on its own checklists" (
+  sightings: List<(Bool, Minutes, Minutes, u8)>,
+) {
+  var rows = ""
+  for (is_at_a, start, minutes, bird) in sightings {
+    rows.add(
+      "{if is_at_a { "a" } else { "b" }},2026-05-15,{clock.format(start)},{minutes},{bird}\n"
+    )
+  }
+
+  forecast = forecast_for(may_day("a,always,,high\nb,always\n"), rows)
+  for site, outlook in forecast.outlooks {
+    seen = sightings.filter(each => each.0 == (site == 0) and each.2 > 0).map(each => "{each.3}")
+    expect Set.of(outlook.species.map(number => forecast.species[number])) == Set.of(seen)
+    expect outlook.odds_per_minute.all(rate => 0.0 <= rate < F64.infinity())
+  }
+}
