@@ -1,0 +1,140 @@
+// The small random changes by which the search gets from one route to the next.
+import random { Rng }
+import ./clock { Span, minutes_per_day }
+import ./day { Day }
+import ./forecast { Forecast }
+import ./route { Stay, Stop, Wish, shortest_stay }
+
+// Sites that have something to offer, and are joined by roads. A route stays within one region.
+pub type Region { pub readonly offers: List<Offer> } where not offers.is_empty()
+
+pub data Offer { site: Size, during: Span }
+
+pub fn regions_of(today: Day, forecast: Forecast) -> List<Region> {
+  var left = List<Offer>(), regions = List<Region>()
+  for site, outlook in forecast.outlooks {
+    if outlook.worthwhile is some(during) { left.push(Offer { site, during }) }
+  }
+
+  while left.pop() is some(seed) {
+    var offers: List<Offer> = [seed], explored = 0
+    while explored < offers.size {
+      here = offers[explored].site
+      offers.append(left.filter(offer => today.roads.minutes(here, offer.site) is not none))
+      left.retain(offer => today.roads.minutes(here, offer.site) is none)
+      explored += 1
+    }
+
+    regions.push(Region { offers })
+  }
+
+  regions
+}
+
+type Move = resize | insert | remove | replace | relocate | swap | reverse
+
+// Returns a wish list that differs a little from these stops.
+pub fn Region.vary(
+  self,
+  today: Day,
+  forecast: Forecast,
+  stops: [Stop],
+  edit rng: Rng,
+) -> List<Wish> {
+  var wishes = stops.map(stop => Wish {
+    site: stop.site,
+    stay: stay_near(stop.watch.minutes()),
+    during: forecast.outlooks[stop.site].worthwhile else panic("a stop is at a worthwhile site"),
+  })
+
+  busy_before = busy_minutes(today, wishes)
+  for _ in 0..rng.between(1, 2) { @make_move(today, edit wishes, edit rng) }
+  if wishes.is_empty() { return wishes }
+
+  // Usually the rest of the day keeps its place. Otherwise it slides, which uses up any waiting.
+  if rng.chance(0.85) {
+    share_out(busy_before - busy_minutes(today, wishes), edit wishes, edit rng)
+  }
+
+  // More watching never hurts, so the last stop goes on for as long as it can.
+  wishes[wishes.size - 1].stay = minutes_per_day
+  wishes
+}
+
+fn Region.make_move(self, today: Day, edit wishes: List<Wish>, edit rng: Rng) {
+  if wishes.is_empty() { return wishes.push(@random_wish(today, none, edit rng)) }
+
+  here = rng.below(wishes.size)
+  other = rng.below(wishes.size)
+  match Move.all[rng.below(Move.all.size)] {
+    :resize => {
+      change = random_minutes(edit rng)
+      wishes[here].stay =
+        stay_near(wishes[here].stay + if rng.chance(0.5) { change } else { -change })
+    }
+    :insert => {
+      wish = @random_wish(today, wishes[here].site, edit rng)
+      wishes.insert(here + rng.below(2), wish)
+    }
+    :remove => _ = wishes.remove(here)
+    :replace => wishes[here] = Wish {
+      ..@random_wish(today, wishes[here].site, edit rng),
+      stay: wishes[here].stay,
+    }
+    :relocate => {
+      // A run of stops moves together, since neighbors are usually close to one another.
+      count = rng.between(1, min(wishes.size - here, 4))
+      run = copy wishes[here..here + count]
+      wishes.remove_range(here, here + count)
+      to = rng.below(wishes.size + 1)
+      wishes = wishes[..to] + run + wishes[to..]
+    }
+    :swap => wishes.swap(here, other)
+    :reverse => wishes[min(here, other)..max(here, other) + 1].reverse()
+  }
+}
+
+// Any site can come up, but those close to `near` do so more often.
+fn Region.random_wish(self, today: Day, near: Size?, edit rng: Rng) -> Wish {
+  var offer = @offers[rng.below(@offers.size)]
+  if near is some(from) {
+    for _ in 0..rng.below(@offers.size.isqrt() + 1) {
+      rival = @offers[rng.below(@offers.size)]
+      if today.roads.minutes(from, rival.site) is some(minutes)
+          and minutes < (today.roads.minutes(from, offer.site) else minutes_per_day) {
+        offer = rival
+      }
+    }
+  }
+
+  Wish { site: offer.site, stay: stay_near(random_minutes(edit rng)), during: offer.during }
+}
+
+// From 1 to 256, and most often small.
+fn random_minutes(edit rng: Rng) -> Int { rng.between(1, 2 << rng.below(8)) }
+
+// A move may overshoot, and then it means the shortest or longest stay that there is.
+fn stay_near(minutes: Int) -> Stay { minutes.clamp(shortest_stay, minutes_per_day) }
+
+// A site that can't be reached costs no driving, since the route will leave it out.
+fn busy_minutes(today: Day, wishes: [Wish]) -> Int {
+  var minutes = wishes.sum(wish => Int(wish.stay))
+  for i in 1..wishes.size {
+    minutes += today.roads.minutes(wishes[i - 1].site, wishes[i].site) else 0
+  }
+
+  minutes
+}
+
+// Adds minutes to a random run of stops in proportion to their lengths, or takes them if negative.
+fn share_out(minutes: Int, edit wishes: [Wish], edit rng: Rng) {
+  first = rng.below(wishes.size)
+  end = if rng.chance(0.5) { first + 1 } else { rng.between(first + 1, wishes.size) }
+  var left = minutes, length_left = wishes[first..end].sum(wish => Int(wish.stay))
+  for edit wish in wishes[first..end] {
+    stay = stay_near(wish.stay + left * wish.stay / length_left)
+    left -= stay - wish.stay
+    length_left -= wish.stay
+    wish.stay = stay
+  }
+}
