@@ -1,0 +1,87 @@
+// Chooses the stops, their order and their lengths, by simulated annealing. The seeds are fixed, so
+// the same files always give the same plan.
+import parallel
+import random
+import ./day { Day }
+import ./forecast { Forecast }
+import ./moves { Region }
+import ./route { Stop, Wish }
+
+// Independent searches of each region, of which the best is kept.
+const attempts = 8
+
+const rounds_per_site = 1000
+
+// Early on, a search will give up about a species to try something new. By the end it won't.
+const first_temperature = 1.0
+const last_temperature = 0.0005
+
+// These are in species. They only settle near ties, in favor of fewer stops and less driving.
+const cost_per_stop = 0.002
+const cost_per_minute_driven = 0.00001
+
+data Candidate { wishes: List<Wish>, score: F64 }
+
+// The time that this takes is in proportion to `effort`.
+pub fn best_wishes(today: Day, forecast: Forecast, effort: Size) -> List<Wish> {
+  regions = moves.regions_of(today, forecast)
+  candidates = parallel.filled_by(regions.size * attempts, i => {
+    region = regions[i / attempts]
+    anneal(today, forecast, region, effort * rounds_per_site * region.offers.size, u64(i))
+  })
+
+  candidates.max_by(candidate => candidate.score)?.wishes else []
+}
+
+fn anneal(today: Day, forecast: Forecast, region: Region, rounds: Int, seed: u64) -> Candidate {
+  var rng = random.new(seed), scorer = Scorer(forecast)
+  var stops = List<Stop>(), score = 0.0, best = Candidate { wishes: [], score: 0.0 }
+  var temperature = first_temperature
+  cooling = (last_temperature / first_temperature).pow(1.0 / F64(rounds))
+  for _ in 0..rounds {
+    wishes = region.vary(today, forecast, stops, edit rng)
+    new_stops = route.lay_out(today, wishes)
+    new_score = scorer.expected_species(forecast, new_stops) - cost_of(new_stops)
+    if new_score > best.score { best = Candidate { wishes, score: new_score } }
+    if new_score >= score or rng.chance(((new_score - score) / temperature).exp()) {
+      stops = new_stops
+      score = new_score
+    }
+
+    temperature *= cooling
+  }
+
+  best
+}
+
+fn cost_of(stops: [Stop]) -> F64 {
+  F64(stops.size) * cost_per_stop + F64(stops.sum(stop => Int(stop.drive))) * cost_per_minute_driven
+}
+
+// Gives the same total as the tallies in prospects.stet, but faster, and without each stop's share.
+// The lists are only working space. A species is missed on one day in `missed_one_in`.
+type Scorer { missed_one_in: List<F64>, site_odds: List<F64> }
+
+fn Scorer.new(forecast: Forecast) -> Scorer {
+  Scorer {
+    missed_one_in: List.filled(forecast.species.size, 1.0),
+    site_odds: List.filled(forecast.species.size, 0.0),
+  }
+}
+
+fn Scorer.expected_species(edit self, forecast: Forecast, stops: [Stop]) -> F64 {
+  @missed_one_in.fill(1.0)
+  for i, stop in stops {
+    if stops[..i].any(earlier => earlier.site == stop.site) { continue }
+    outlook = forecast.outlooks[stop.site]
+    edit odds = @site_odds[..outlook.species.size]
+    odds.fill(0.0)
+    for visit in stops[i..] {
+      if visit.site == stop.site { outlook.add_odds(visit.watch, edit odds) }
+    }
+
+    for position, species in outlook.species { @missed_one_in[species] *= 1.0 + odds[position] }
+  }
+
+  @missed_one_in.sum(days => 1.0 - 1.0 / days)
+}

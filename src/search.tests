@@ -1,0 +1,124 @@
+import ./clock
+import ./helpers { forecast_for, may_day, span, yearly }
+import ./prospects
+import ./tally
+
+fn best_stops(today: Day, forecast: Forecast) -> List<Stop> {
+  route.lay_out(today, best_wishes(today, forecast, 1))
+}
+
+fn site_names(today: Day, stops: [Stop]) -> List<Text> {
+  stops.map(stop => today.sites[stop.site].name)
+}
+
+fn tallied_species(forecast: Forecast, stops: [Stop]) -> F64 {
+  F64(tally.expected_total(prospects.tallies_of(forecast, stops))) / 1e6
+}
+
+test "a poor site with new birds beats a rich one with the same birds" {
+  today = may_day(
+    "rich,06:00-07:00\ntwin,08:00-09:00\npoor,08:00-09:00\n",
+    "rich,twin,60\nrich,poor,60\n",
+  )
+  forecast = forecast_for(
+    today,
+    yearly(9, "rich", "06:15", "A;B;C;D;E")
+      + yearly(9, "twin", "08:15", "A;B;C;D;E")
+      + yearly(9, "poor", "08:15", "F"),
+  )
+  expect site_names(today, best_stops(today, forecast)) == ["rich", "poor"]
+}
+
+test "the owls come at night, the flats at low tide, and the marsh twice" {
+  today = may_day(
+    "flats,always,,low\nmarsh,06:00-07:00; 19:00-20:00\npines,always\n",
+    "flats,marsh,10\nmarsh,pines,10\n",
+  )
+  forecast = forecast_for(
+    today,
+    yearly(5, "flats", "09:00", "Dunlin")
+      + yearly(5, "pines", "03:00", "Owl")
+      + yearly(5, "marsh", "06:15", "Sora")
+      + yearly(5, "marsh", "19:15", "Bittern"),
+  )
+  expect site_names(today, best_stops(today, forecast)) == ["pines", "marsh", "flats", "marsh"]
+}
+
+test "the best region wins, though its sites are each poorer than the island" {
+  today = may_day("island,always\na,always\nb,always\n", "a,b,10\n")
+  forecast = forecast_for(
+    today,
+    yearly(5, "island", "09:00", "A;B;C")
+      + yearly(5, "a", "07:00", "D;E")
+      + yearly(5, "b", "11:00", "F;G"),
+  )
+  expect site_names(today, best_stops(today, forecast)) == ["a", "b"]
+}
+
+test "with nothing to find, there are no stops" {
+  today = may_day(each("", "a,21:00-23:00\n", "a,01:00-03:00\n", "b,always\n"))
+  expect best_stops(today, forecast_for(today, yearly(3, "a", "07:00", "Jay"))).is_empty()
+}
+
+// The best total of any route that goes on from `stops` with its times on a ten-minute grid.
+fn best_by_trying_all(today: Day, forecast: Forecast, stops: [Stop]) -> F64 {
+  var best = tallied_species(forecast, stops)
+  for site, place in today.sites {
+    var drive: clock.Minutes = 0, start = place.hours[0].start
+    if stops.last() is some(last) {
+      if last.site == site { continue }
+      drive = today.roads.minutes(last.site, site) else continue
+      start = max(start, last.watch.end + drive)
+    }
+
+    for end in start + 10..=place.hours[0].end by 10 {
+      stop = Stop { site, drive, watch: clock.Span { start, end } }
+      best = max(best, best_by_trying_all(today, forecast, stops + [stop]))
+    }
+  }
+
+  best
+}
+
+test "in a small world, the plan is as good as the best of all routes on a grid" {
+  var rng = random.new(u64(each(0..12))), site_rows = "", drive_rows = "", checklist_rows = ""
+  for site in 0..4 {
+    site_rows.add("{site},06:{rng.below(3)}0-07:{rng.between(1, 4)}0\n")
+    for other in 0..site { drive_rows.add("{site},{other},{rng.between(1, 3)}0\n") }
+    for count in 1..=4 {
+      birds = List.filled_by(3, _ => "{rng.below(12)}").join(";")
+      checklist_rows.add(yearly(count, "{site}", "0{rng.between(6, 8)}:00", birds))
+    }
+  }
+
+  today = may_day(site_rows, drive_rows)
+  forecast = forecast_for(today, checklist_rows)
+  stops = best_stops(today, forecast)
+  expect tallied_species(forecast, stops)
+    >= best_by_trying_all(today, forecast, []) - 4.0 * cost_per_stop
+}
+
+type SiteNumber = Int where 0 <= it < 3
+
+test "the search's fast total is the one that's printed" (visits: List<(SiteNumber, u8)>) {
+  today = may_day("a,always\nb,always,,low\nc,always\n", "a,b,10\nb,c,10\n")
+  forecast = forecast_for(
+    today,
+    yearly(5, "a", "02:00", "A;B")
+      + yearly(3, "a", "07:00", "B;C")
+      + yearly(4, "b", "09:00", "C;D;A")
+      + yearly(2, "c", "03:00", "E;A"),
+  )
+  wishes = visits.map(((site, extra)) => Wish {
+    site,
+    stay: 5 + Int(extra),
+    during: span("0:00", "24:00"),
+  })
+
+  stops = route.lay_out(today, wishes)
+  var scorer = Scorer(forecast)
+
+  // A tally rounds by up to two millionths, for each of five species at each stop.
+  expect (scorer.expected_species(forecast, stops) - tallied_species(forecast, stops)).abs()
+    <= 1e-5 * F64(stops.size)
+}
