@@ -8,13 +8,13 @@ pub type Activity = drive(Size) | wait | watch(Size)
 pub data Entry { activity: Activity, span: Span }
 
 // The entries run from midnight to `end`, with no gap and no overlap.
-spec fn fills(entries: [Entry], end: Int) -> Bool {
+pub spec fn fills(entries: [Entry], end: Int) -> Bool {
   (every i, entry in entries {
     entry.span.start == if i == 0 { 0 } else { entries[i - 1].span.end }
   }) and end == if entries.is_empty() { 0 } else { entries[entries.size - 1].span.end }
 }
 
-spec fn agrees_with(stops: [Stop], entry: Entry) -> Bool {
+pub spec fn agrees_with(stops: [Stop], entry: Entry) -> Bool {
   match entry.activity {
     :drive(i) => i < stops.size and entry.span.end - entry.span.start == stops[i].drive
     :wait => true
