@@ -7,6 +7,7 @@ import ./checklists { Season }
 import ./forecast { Forecast }
 import ./inputs { Inputs }
 import ./itinerary { Itinerary }
+import ./omissions
 import ./page { Page }
 import ./plan { Plan }
 
@@ -31,6 +32,7 @@ fn report(given: Inputs, effort: Effort) -> Text {
   plan = Plan(given.today, forecast, effort)
   var page = Page()
   Itinerary { today: given.today, tide_table: given.tide_table, forecast, plan }.write(edit page)
+  omissions.write(given, forecast, plan.stops, edit page)
   page.text
 }
 

@@ -46,7 +46,49 @@ test "the best site is used until the day that its nesting closure begins" with 
     closed = plan_for("2027-05-15")
     expect closed.exit_code == 0 and closed.stderr == ""
     expect closed.stdout.contains("25 min  Drive to Flats\n")
-    expect not closed.stdout.contains("Tern") and not closed.stdout.contains("Plover")
+    (itinerary, _) = closed.stdout.cut_text("Left out")
+    expect not itinerary.contains("Tern") and not itinerary.contains("Plover")
+  })
+}
+
+test "says what was left out, and why" with scenarios {
+  with_tool(() => {
+    write_file("in/sites.csv", sites_csv + "\nQuarry,closed\nBridge,always\nFar Pond,always\n")
+    write_file(
+      "in/checklists.csv",
+      checklists_csv + """
+
+        Far Pond,2026-05-10,07:00,20,Mallard
+        Mrash,2026-05-10,07:00,20,Mallard
+        Marsh,2026-01-10,07:00,20,Snow Goose
+        """,
+    )
+    expect plan_for("2027-05-15").stdout.cut_text("Left out\n").1 == """
+        Closed to protect nesting birds:
+          Tern Island
+        Closed all day:
+          Quarry
+        No checklists for this time of year:
+          Bridge
+        No drives that join them to this route:
+          Far Pond
+        Rows of checklists.csv:
+          1 from another time of year, 1 at a site that isn't in sites.csv
+        Not in sites.csv:
+          Mrash
+        Not counted as species:
+          peep sp.
+
+      """
+  })
+}
+
+test "with no checklists, the day is empty and the reason is given" with scenarios {
+  with_tool(() => {
+    write_file("in/checklists.csv", "site,date,time,minutes,species\n")
+    printed = plan_for("2027-05-15").stdout
+    expect printed.contains("\n\n00:00-20:35  1235 min  Wait\n\n")
+    expect printed.ends_with("No checklists for this time of year:\n    Marsh, Flats\n")
   })
 }
 
