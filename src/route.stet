@@ -57,10 +57,24 @@ pub fn lay_out(today: Day, wishes: [Wish]) -> List<Stop> {
     earliest = max(arrival, wish.during.start)
     latest = min(today.sun.dusk, wish.during.end)
     watch = first_opening(today.sites[wish.site].hours, earliest, latest, wish.stay) else continue
-    stops.push(Stop { site: wish.site, drive, watch })
+    stop = Stop { site: wish.site, drive, watch }
+    if stops.last() is some(last) and joined(today, last, stop) is some(longer) {
+      stops[stops.size - 1] = longer
+    } else {
+      stops.push(stop)
+    }
   }
 
   stops
+}
+
+// Staying on at a site is still one visit. As two, each would seem to back up the other's birds.
+fn joined(today: Day, first: Stop, second: Stop) -> Stop? {
+  if first.site != second.site or first.watch.end != second.watch.start { return none }
+  watch = Span { start: first.watch.start, end: second.watch.end }
+  is_open =
+    today.sites[first.site].hours.any(open => open.start <= watch.start and watch.end <= open.end)
+  if is_open { Stop { ..first, watch } } else { none }
 }
 
 fn first_opening(hours: [Span], earliest: Int, latest: Minutes, stay: Stay) -> Span? {

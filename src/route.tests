@@ -19,6 +19,11 @@ test "the shortest stay just fits before closing, and a minute later it waits" {
   expect lay_out(three_sites(), [wish(0, 456), wish(1, 30)])[1].watch == span("10:00", "10:30")
 }
 
+test "two wishes in a row for one site make one visit" {
+  expect lay_out(three_sites(), [wish(1, 30), wish(0, 30), wish(0, 15)])[1..]
+    == [Stop { site: 0, drive: 20, watch: span("06:50", "07:35") }]
+}
+
 test "a site with no road to it is left out" {
   expect lay_out(three_sites(), [wish(0, 30), wish(2, 30), wish(1, 30)]).map(stop => stop.site)
     == [0, 1]

@@ -68,7 +68,21 @@ fn parse_hours(text: Str, today: Sun) -> List<Span>? {
     }
   }
 
-  hours.sorted_by(span => span.start)
+  without_overlaps(hours)
+}
+
+// Joins hours that touch or overlap, so that one visit can run across them.
+fn without_overlaps(hours: [Span]) -> List<Span> {
+  var apart = List<Span>()
+  for span in hours.sorted_by(each => each.start) {
+    if apart.last() is some(last) and span.start <= last.end {
+      apart[apart.size - 1] = Span { start: last.start, end: max(last.end, span.end) }
+    } else {
+      apart.push(span)
+    }
+  }
+
+  apart
 }
 
 fn parse_bound(text: Str, today: Sun) -> Minutes? {

@@ -24,6 +24,10 @@ test "hours can follow the sun, and can have gaps" {
   expect hours_of("06:00-08:00; 18:00-dusk") == [(360, 480)]
 }
 
+test "hours that touch or overlap are joined" {
+  expect hours_of("08:00-09:00; 06:00-08:00; 06:30-07:00; 09:01-10:00") == [(360, 540), (541, 600)]
+}
+
 test "doubtful hours are refused" {
   expect hours_of(each("", "9:00-5:00", "9:00-9:00", "9-17", "9:00", "sunrise-sunset")) is none
 }

@@ -71,7 +71,7 @@ def make_county(folder, rng, site_count, checklist_count, species_count):
 
 def audit(printed, sites, drives, dusk):
     lines = re.findall(r"^(\d\d:\d\d)-(\d\d:\d\d) +(\d+) min  (.*)\n((?: .*\n)*)", printed, re.M)
-    now, here, tenths = 0, None, 0
+    now, here, last_visit, tenths = 0, None, None, 0
     spent, percents, offered = collections.Counter(), collections.defaultdict(list), set()
     for start, end, minutes, what, details in lines:
         start, end, minutes = minutes_of(start), minutes_of(end), int(minutes)
@@ -87,7 +87,8 @@ def audit(printed, sites, drives, dusk):
         elif what.startswith("Stop"):
             name = what.partition(": ")[2]
             assert here in (None, name) or is_next_door(here, name, drives), what
-            here = name
+            assert last_visit != (name, start), f"{what} is one visit split in two"
+            here, last_visit = name, (name, end)
             assert not sites[name].is_nesting, what
             assert any(opens <= start and end <= closes for opens, closes in sites[name].hours), what
             gain, so_far = re.search(r"\+([\d.]+) species, ([\d.]+) so far", details).groups()
@@ -112,15 +113,18 @@ def is_next_door(here, there, drives):
     return drives.get((here, there), drives.get((there, here))) == 0
 
 
-def check(folder, seed, *size):
+def check(folder, seed, *size, effort):
     county = make_county(folder, random.Random(seed), *size)
     began = time.monotonic()
-    printed = subprocess.check_output([os.environ["PROGRAM"], folder, "--date", DATE], text=True)
+    printed = subprocess.check_output(
+        [os.environ["PROGRAM"], folder, "--date", DATE, "--effort", str(effort)], text=True)
     expected = audit(printed, *county)
     print(f"{folder}: {expected} species in {time.monotonic() - began:.1f} s")
     return expected
 
 
 if __name__ == "__main__":
-    assert sum(check(f"small-{seed}", seed, 1 + seed % 12, 80, 40) for seed in range(24)) > 24 * 5
-    assert check("lifetime", 0, 150, 20_000, 300) > 200
+    for effort in 1, 10:
+        totals = [check(f"small-{seed}-{effort}", seed, 1 + seed % 12, 80, 40, effort=effort) for seed in range(24)]
+        assert sum(totals) > 24 * 5
+    assert check("lifetime", 0, 150, 20_000, 300, effort=10) > 200
