@@ -31,7 +31,7 @@ pub fn regions_of(today: Day, forecast: Forecast) -> List<Region> {
   regions
 }
 
-type Move = resize | insert | remove | replace | relocate | swap | reverse
+type Move = resize | split | insert | remove | replace | relocate | swap | reverse
 
 // Returns a wish list that differs a little from these stops.
 pub fn Region.vary(
@@ -71,6 +71,12 @@ fn Region.make_move(self, today: Day, edit wishes: List<Wish>, edit rng: Rng) {
       change = random_minutes(edit rng)
       wishes[here].stay =
         stay_near(wishes[here].stay + if rng.chance(0.5) { change } else { -change })
+    }
+    :split => {
+      // Part of a stay moves to another time of day.
+      part = Wish { ..wishes[here], stay: rng.between(shortest_stay, wishes[here].stay) }
+      wishes[here].stay = stay_near(wishes[here].stay - part.stay)
+      wishes.insert(rng.below(wishes.size + 1), part)
     }
     :insert => {
       wish = @random_wish(today, wishes[here].site, edit rng)

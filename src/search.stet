@@ -13,8 +13,8 @@ const attempts = 8
 const rounds_per_site = 1000
 
 // Early on, a search will give up about a species to try something new. By the end it won't.
-const first_temperature = 1.0
-const last_temperature = 0.0005
+const first_temperature = 1.5
+const last_temperature = 0.002
 
 // These are in species. They only settle near ties, in favor of fewer stops and less driving.
 const cost_per_stop = 0.002
