@@ -4,6 +4,11 @@
 - The spec doesn't say where the day starts or ends. The plan starts at its first stop and ends at
   its last, so the drives from home and back again aren't part of the day.
 - Does a nesting closure also close the road past the site? We assume so, as it's the safer reading.
+  A drive that the birder lists between two open sites is always trusted.
+- Should the day have breaks? The spec asks for the most species, so the plan has no meals or rest,
+  and will spend hours of the night on a small gain.
+- Is a tide ever a matter of safety or access? Here it only changes the chances. A causeway that
+  floods has to be written into the site's hours.
 
 ## Rules that must always hold
 1. A species adds at most one to my expected total, however many stops offer it.
@@ -13,3 +18,28 @@
 5. The printed minutes fill the day from midnight to dusk exactly, and each drive gets the time that
    I said it takes.
 6. I'm never promised a bird at a site where none of my checklists has it.
+
+## Other rules
+- A visit lasts at least 5 minutes. A site can be visited more than once, and an unbroken stay is one
+  visit.
+- Between routes that are all but equal, fewer stops and less driving win.
+- A target is a bird that the stop adds at least 10% to. Long shots of 1% or more make a short list
+  up to three.
+- A species hangs on a visit if skipping it would lose over four fifths of that species' chance.
+  Those under 1% for the day aren't named.
+- Night ends 45 minutes before sunrise, to the nearest quarter hour. A checklist with any daylight in
+  it is a day list.
+- At an hour that no checklist is near, a site's birds get a small chance, if the light is the same.
+- A past date that isn't in sun.csv uses the closest day of the year that is.
+- One tide table serves every site.
+- Checklist rows with the same site, date, time and minutes are one checklist.
+- Rows are skipped, and counted under "Left out", if they're after the big day, out of season, at an
+  unlisted site, untimed, or marked by eBird as incomplete.
+- Species' names ignore capitals, spaces, hyphens, apostrophes and anything from a "(" on. Hybrids,
+  domestic birds and names with "sp.", "/" or "?" don't count. Two different names for one bird, such
+  as an old one and a new one, count as two.
+- Hours that run backwards, such as 22:00-02:00, are refused. With `sunrise` or `dusk` in them, they
+  mean that the site doesn't open then.
+- A drive may pass a site outside its hours, but not one that's closed all day.
+- A listed drive keeps its time even if a chain of others is quicker. One of 0 minutes has no line.
+- If no stop is worth making, the itinerary is one long wait, and the exit code is 0.
