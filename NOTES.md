@@ -35,6 +35,8 @@
 - Checklist rows with the same site, date, time and minutes are one checklist.
 - Rows are skipped, and counted under "Left out", if they're after the big day, out of season, at an
   unlisted site, untimed, or marked by eBird as incomplete.
+- A species cell is refused if it has a comma, "&", "+", "|", a tab or a line break between words, or
+  a parenthesis with no partner. Inside parentheses, those and ";" are just part of the remark.
 - Species' names ignore capitals, spaces, hyphens, apostrophes and anything from a "(" on. Hybrids,
   domestic birds and names with "sp.", "/" or "?" don't count. Two different names for one bird, such
   as an old one and a new one, count as two.

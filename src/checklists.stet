@@ -1,6 +1,5 @@
 // The birder's past checklists, from checklists.csv, which may be eBird's export.
 import time { Date }
-import unicode
 import ./clock { Minutes }
 import ./sheet { Sheet }
 import ./sites { Key, Site }
@@ -70,10 +69,13 @@ pub fn parse(text: Str, all_sites: [Site], season: Season) -> History {
         minutes: rows.minutes(minutes_column),
       }
 
+      names = species.names_in(rows.cell(species_column)) else fail rows.bad_cell(
+        species_column,
+        "names with ; between them, and any remarks in (parentheses)",
+      )
+
       edit found = found_on.get_or_insert(outing, Set())
-      for written in rows.cell(species_column).split(';') {
-        name = unicode.trim(written)
-        if name.is_empty() { continue }
+      for name in names {
         _ = if register.number_of(name) is some(number) {
           found.add(number)
         } else {

@@ -115,6 +115,32 @@ test "a mistake in a file is reported, and nothing is planned" with scenarios {
   })
 }
 
+test "two birds never come to more than two species, however they're listed" with scenarios {
+  with_tool(() => {
+    listing = "site,date,time,minutes,species\nMarsh,2026-05-10,06:00,30,Sora; Mallard\n"
+    write_file(
+      "in/checklists.csv",
+      listing + """
+        Marsh,2026-05-11,06:00,30,"Sora, Mallard"
+        Marsh,2026-05-12,06:00,30,"Mallard, Sora"
+        """,
+    )
+    expect plan_for("2027-05-15") == refusal(
+      1,
+      "checklists.csv, line 3: species should be names with ; between them, and any remarks in (parentheses), not \"Sora, Mallard\"",
+    )
+
+    write_file("in/checklists.csv", listing + "Marsh,2026-05-11,06:00,30,Mallard, Sora\n")
+    expect plan_for("2027-05-15").stderr.contains("(put ; between species")
+
+    write_file(
+      "in/checklists.csv",
+      listing + "Marsh,2026-05-11,06:00,30,Mallard (one; two); Sora\n",
+    )
+    expect plan_for("2027-05-15").stdout.contains("Expected: 1.9 species")
+  })
+}
+
 test "an inland day needs no tides.csv" with scenarios {
   with_tool(() => {
     write_file("inland/sites.csv", sites_csv.replace("low", ""))

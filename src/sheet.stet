@@ -44,7 +44,9 @@ pub fn Sheet.next(edit self) -> Bool {
   while advance(edit @reader) {
     last_filled = @reader.row.find_last_where(cell => not cell.is_blank()) else continue
     if last_filled >= @headings.size {
-      fail @mistake("there are more cells than headings (put quotes around a cell with a comma)")
+      fail @mistake(
+        "there are more cells than headings (put ; between species or hours, and quotes around a site's name that has a comma)"
+      )
     }
 
     return true

@@ -1,6 +1,43 @@
 // Decides which names on a checklist are the same species, so that none is counted twice.
 import unicode
 
+// Splits a cell at each ";" that isn't inside a remark in parentheses. Returns none if anything
+// else seems to be between its names. A comma can't simply be taken for a ";", since "Warbler,
+// Yellow" and "Sora, heard only" are one bird each.
+pub fn names_in(cell: Str) -> List<Str>? {
+  var names = List<Str>(), start = 0, depth = 0
+  for (at, char) in unicode.char_indices(cell) {
+    match char {
+      '(' => depth += 1
+      ')' if depth == 0 => return none
+      ')' => depth -= 1
+      ';' if depth == 0 => {
+        names.push(unicode.trim(cell[start..at]))
+        start = at + 1
+      }
+      else => {}
+    }
+  }
+
+  names.push(unicode.trim(cell[start..]))
+  names.retain(name => not name.is_empty())
+  if depth > 0 or names.any(name => seems_like_a_list(name)) { none } else { names }
+}
+
+fn seems_like_a_list(name: Str) -> Bool {
+  var depth = 0
+  for char in name.chars {
+    match char {
+      '(' => depth += 1
+      ')' => depth -= 1
+      ',' | '&' | '+' | '|' | '\t' | '\n' | '\r' | '，' | '；' | '、' if depth == 0 => return true
+      else => {}
+    }
+  }
+
+  false
+}
+
 // Gives each species a number, which is its position in `names`.
 pub type Register { pub readonly names: List<Text> = [], numbers: Map<Text, Size> = Map() }
 

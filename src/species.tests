@@ -1,3 +1,18 @@
+test names_in {
+  ""                               => []
+  " Sora;Mallard ;\n Marsh Wren; " => ["Sora", "Mallard", "Marsh Wren"]
+  "Sora (heard; then seen, twice (or so)); Mallard" => ["Sora (heard; then seen, twice (or so))", "Mallard"]
+}
+
+test "a list with anything but ; between its names isn't taken for one bird" {
+  between = each(",", ", ", " & ", " + ", "|", "\t", "\n", "\r\n", "，", "；", "、")
+  expect names_in("{each("", "Jay; ")}Sora{each("", " (heard)")}{between}Mallard") is none
+}
+
+test "a stray parenthesis doesn't hide a bird or make one up" {
+  expect names_in(each("Sora (heard; Mallard", "Sora; seen later)", "Sora); (Mallard")) is none
+}
+
 test "spellings and subspecies are one species, under the first name seen" {
   var register = Register()
   for name in ["Cooper's Hawk", "coopers  hawk", "Cooper’s Hawk"] {
