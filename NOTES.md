@@ -9,6 +9,9 @@
   and will spend hours of the night on a small gain.
 - Is a tide ever a matter of safety or access? Here it only changes the chances. A causeway that
   floods has to be written into the site's hours.
+- Should names be checked against a list of real species? There's none here, so two different names
+  for one bird count as two: an old one and a new one, a plural, a typing slip, or "Sora 2" and
+  "Sora 3" where no list has a plain "Sora".
 
 ## Rules that must always hold
 1. A species adds at most one to my expected total, however many stops offer it.
@@ -37,9 +40,11 @@
   unlisted site, untimed, or marked by eBird as incomplete.
 - A species cell is refused if it has a comma, "&", "+", "|", a tab or a line break between words, or
   a parenthesis with no partner. Inside parentheses, those and ";" are just part of the remark.
-- Species' names ignore capitals, spaces, hyphens, apostrophes and anything from a "(" on. Hybrids,
-  domestic birds and names with "sp.", "/" or "?" don't count. Two different names for one bird, such
-  as an old one and a new one, count as two.
+- A name is refused if it's another listed species with a count or an "and", such as "Sora 2" or
+  "Sora and Mallard".
+- Species' names ignore capitals, spaces, punctuation, invisible characters and anything from a "("
+  on. Hybrids, domestic birds and names with "sp.", "/" or "?" don't count, and nor do "-", "none",
+  "nothing", "nil" and "no birds".
 - Hours that run backwards, such as 22:00-02:00, are refused. With `sunrise` or `dusk` in them, they
   mean that the site doesn't open then.
 - A drive may pass a site outside its hours, but not one that's closed all day.

@@ -43,7 +43,7 @@ pub fn parse(text: Str, all_sites: [Site], season: Season) -> History {
   known = Set.of(all_sites.map(site => site.key()))
   var register = species.Register(), found_on = Map<Outing, Set<Size>>()
   var skipped_rows = Map<SkipReason, Int>(), unknown_sites = Set<Text>()
-  var uncounted_names = Set<Text>()
+  var uncounted_names = Set<Text>(), first_lines = List<Int>()
   while rows.next() {
     date = rows.date(date_column)
     site = sites.key_of(rows.cell(site_column))
@@ -81,6 +81,17 @@ pub fn parse(text: Str, all_sites: [Site], season: Season) -> History {
         } else {
           uncounted_names.add(name)
         }
+      }
+
+      first_lines.grow_to(register.names.size, rows.line())
+    }
+  }
+
+  for number, name in register.names {
+    if register.species_within(name) is some(other) {
+      fail sheet.Mistake {
+        line: first_lines[number],
+        message: "\"{name}\" would count {other} twice (put ; between species, and a count in parentheses)",
       }
     }
   }

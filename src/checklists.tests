@@ -46,3 +46,19 @@ test "a cell that can't be read is refused" {
   )
   expect history_of("{headings}Marsh,{row}\n") fails sheet.Mistake { line: 2, .. }
 }
+
+test "a name that would count another species again is refused, whichever comes first" {
+  name = each("Sora 2", "2 sora", "Sora x2", "Sora: 12", "Sora and Mallard", "Mallard AND Sora")
+  mistake = "\"{name}\" would count Sora twice (put ; between species, and a count in parentheses)"
+  plain = "Marsh,2026-05-10,06:00,30,Jay; Sora\n"
+  doubtful = "Marsh,2026-05-11,06:00,30,Jay; {name}\n"
+  expect history_of(headings + plain + doubtful) fails sheet.Mistake { line: 3, message }
+    and message == mistake
+  expect history_of(headings + doubtful + plain) fails sheet.Mistake { line: 2, .. }
+}
+
+test "a real name may hold an \"and\", or another bird's name" {
+  birds = "Black and white Warbler; Black-and-white Warbler (2); Jay; Siberian Jay"
+  expect history_of("{headings}Marsh,2026-05-10,06:00,30,{birds}\n").species
+    == ["Black and white Warbler", "Jay", "Siberian Jay"]
+}

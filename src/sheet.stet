@@ -59,7 +59,9 @@ pub fn Sheet.cell(self, column: Column) -> Str {
   if column.index < @reader.row.size { unicode.trim(@reader.row[column.index]) } else { "" }
 }
 
-pub fn Sheet.mistake(self, message: Str) -> Mistake { Mistake { line: @reader.line, message } }
+pub fn Sheet.line(self) -> Int { @reader.line }
+
+pub fn Sheet.mistake(self, message: Str) -> Mistake { Mistake { line: @line(), message } }
 
 pub fn Sheet.bad_cell(self, column: Column, expected: Str) -> Mistake {
   @mistake("{column.heading} should be {expected}, not \"{@cell(column)}\"")

@@ -47,10 +47,28 @@ pub fn Register.new() -> Register { Register {} }
 pub fn Register.number_of(edit self, written: Str) -> Size? {
   name = try countable_name(written)
   key = spelling_key(name)
+  if means_no_bird(key) { return none }
   if @numbers.get(key) is some(number) { return number }
   @numbers[key] = @names.size
   @names.push(name)
   @names.size - 1
+}
+
+// Finds another species that this name holds beside a count or an "and", as "Sora 2" and "Sora and
+// Mallard" hold Sora. Those words alone prove nothing, given the Black and white Warbler.
+pub fn Register.species_within(self, name: Str) -> Str? {
+  parts =
+    unicode.words(name).split_where(word => word.equals_no_case_ascii("and") or is_count(word))
+  if parts.size < 2 { return none }
+  for part in parts {
+    if @numbers.get(spelling_key(part.join(" "))) is some(number) { return @names[number] }
+  }
+
+  none
+}
+
+fn is_count(word: Str) -> Bool {
+  spelling_key(word).trim_chars("x").parse_digits(10) is not none
 }
 
 // This follows eBird, which puts a subspecies in parentheses. "gull sp.", "Greater/Lesser Scaup",
@@ -61,24 +79,28 @@ fn countable_name(written: Str) -> Str? {
   lower_remark = (remark else "").lower_ascii()
   is_uncertain = name.has('/') or name.has('?') or has_word(name, "sp.") or has_word(name, "sp")
   is_hybrid = has_word(name, "x") or has_word(name, "×") or lower_remark.contains("hybrid")
-  if name.is_empty() or is_uncertain or is_hybrid or lower_remark.contains("domestic") {
-    return none
-  }
+  if is_uncertain or is_hybrid or lower_remark.contains("domestic") { return none }
 
   name
 }
+
+// An outing that found nothing may have a dash or a word in place of an empty cell.
+fn means_no_bird(key: Str) -> Bool { key is "" | "none" | "nothing" | "nil" | "nobirds" }
 
 fn has_word(name: Str, wanted: Str) -> Bool {
   name.words().any(word => word.equals_no_case_ascii(wanted))
 }
 
-// People differ over capitals, hyphens, spaces and apostrophes.
+// People differ over capitals, spaces and punctuation, and pasted text has characters that don't
+// show.
 fn spelling_key(name: Str) -> Text {
   var key = ""
   for char in unicode.name_key(name).chars {
-    if not char.is_space() and char is not '-' | '‐' | '–' | '\'' | '’' | '.' {
-      key.push_char(char)
-    }
+    is_ignored = char.is_space()
+      or unicode.is_punctuation_or_symbol(char)
+      or unicode.is_default_ignorable(char)
+      or char is 'ʼ' | 'ʻ'  // Unicode has these apostrophes as letters.
+    if not is_ignored { key.push_char(char) }
   }
 
   key

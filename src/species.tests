@@ -40,3 +40,32 @@ test "a bird that wasn't pinned down to a wild species doesn't count" {
   )
   expect register.number_of(name) is none
 }
+
+test "punctuation, and characters that don't show, don't make a new species" {
+  var register = Register()
+  expect register.number_of("Cooper's Hawk") == 0
+  expect register.number_of(
+    each(
+      "Cooper‘s Hawk",
+      "Cooperʼs Hawk",
+      "Cooper`s—Hawk",
+      "*Cooper's Hawk!",
+      "\"Cooper's\u{a0}Hawk\"",
+      "Coo\u{ad}per's\u{200b} Hawk",
+    )
+  ) == 0
+}
+
+test "different names stay different species, in any script" {
+  var register = Register()
+  names = [
+    "Sora", "Snow Goose", "Snowy Egret", "Bird 1", "Bird 2", "カモ", "ガモ", "Грач", "मोर", "मैर",
+  ]
+  for number, name in names { expect register.number_of(name) == number }
+}
+
+test "a way of saying that nothing was found isn't a species" {
+  var register = Register()
+  expect register.number_of(each("-", "—", "...", "None", "nothing", "nil", "No birds", "n/a"))
+    is none
+}
