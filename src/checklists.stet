@@ -32,6 +32,15 @@ pub table SkipReason | words: Str {
 pub data Season { big_day: Date, days: Int }
 
 pub fn parse(text: Str, all_sites: [Site], season: Season) -> History {
+  // No species is listed twice, under names that differ only in what spelling_key ignores.
+  claim if succeeds {
+    every i, name in result.species {
+      every j in 0..i {
+        species.spelling_key(result.species[j]) != species.spelling_key(name)
+      }
+    }
+  }
+
   var rows = Sheet(text)
   site_column = rows.column(["site", "location"])
   date_column = rows.column(["date"])

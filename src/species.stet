@@ -40,11 +40,24 @@ fn seems_like_a_list(name: Str) -> Bool {
 
 // Gives each species a number, which is its position in `names`.
 pub type Register { pub readonly names: List<Text> = [], numbers: Map<Text, Size> = Map() }
+  claim every number, name in @names { @numbers.get(spelling_key(name)) == number }
+  claim every key, number in @numbers {
+    number < @names.size and spelling_key(@names[number]) == key
+  }
 
 pub fn Register.new() -> Register { Register {} }
 
 // Returns none for a bird that doesn't count as a species.
 pub fn Register.number_of(edit self, written: Str) -> Size? {
+  // The number stands for this bird, and earlier numbers keep their meaning.
+  claim if result is some(number) {
+    number < @names.size
+      and countable_name(written) is some(name)
+      and spelling_key(@names[number]) == spelling_key(name)
+  }
+
+  claim (old @names).is_prefix_of(@names)
+
   name = try countable_name(written)
   key = spelling_key(name)
   if means_no_bird(key) { return none }
@@ -93,7 +106,7 @@ fn has_word(name: Str, wanted: Str) -> Bool {
 
 // People differ over capitals, spaces and punctuation, and pasted text has characters that don't
 // show.
-fn spelling_key(name: Str) -> Text {
+pub fn spelling_key(name: Str) -> Text {
   var key = ""
   for char in unicode.name_key(name).chars {
     is_ignored = char.is_space()
