@@ -21,6 +21,13 @@ pub fn key_of(name: Str) -> Key { Key(unicode.name_key(name)) }
 pub fn Site.key(self) -> Key { key_of(@name) }
 
 pub fn parse(text: Str, today: Sun) -> List<Site> {
+  // A closed site can't come back as an open one with the same name.
+  claim if succeeds {
+    every i, site in result {
+      every j in 0..i { result[j].key() != site.key() }
+    }
+  }
+
   var rows = Sheet(text), all = List<Site>(), keys = Set<Key>()
   site_column = rows.column(["site"])
   hours_column = rows.column(["hours"])
@@ -30,6 +37,11 @@ pub fn parse(text: Str, today: Sun) -> List<Site> {
   tide_column = rows.column(["tide"])
 
   while rows.next() {
+    invariant every site in all { keys.has(site.key()) }
+    invariant every i, site in all {
+      every j in 0..i { all[j].key() != site.key() }
+    }
+
     name = rows.cell(site_column)
     if name.is_empty() { fail rows.bad_cell(site_column, "a name") }
     if not keys.add(key_of(name)) { fail rows.mistake("\"{name}\" is listed twice") }
@@ -60,6 +72,14 @@ fn parse_hours(text: Str, today: Sun) -> List<Span>? {
     (opens, some(closes)) = range.cut('-') else return none
     start = try parse_bound(opens.trim(), today)
     end = try parse_bound(closes.trim(), today)
+
+    // 1:00-5:00 PM may well mean the afternoon, and read as written it would open the site at dawn.
+    if closes.trim().ends_with("pm")
+        and clock.parse("{opens.trim()} pm") is some(later)
+        and start < later < end {
+      return none
+    }
+
     if start < end {
       hours.push(Span { start, end })
     } else if clock.parse(opens.trim()) is not none and clock.parse(closes.trim()) is not none {
@@ -71,10 +91,24 @@ fn parse_hours(text: Str, today: Sun) -> List<Span>? {
   without_overlaps(hours)
 }
 
+spec fn is_open_at(hours: [Span], minute: Int) -> Bool {
+  any span in hours { span.start <= minute < span.end }
+}
+
 // Joins hours that touch or overlap, so that one visit can run across them.
 fn without_overlaps(hours: [Span]) -> List<Span> {
+  // Joining neither opens the site for a minute when it's shut, nor loses one when it's open.
+  claim every minute: Minutes { is_open_at(result, minute) == is_open_at(hours, minute) }
+
   var apart = List<Span>()
-  for span in hours.sorted_by(each => each.start) {
+  in_order = hours.sorted_by(each => each.start)
+  for i, span in in_order {
+    invariant every minute: Minutes {
+      is_open_at(apart, minute) == is_open_at(in_order[..i], minute)
+    }
+
+    invariant if apart.last() is some(last) { i > 0 and last.start <= in_order[i - 1].start }
+
     if apart.last() is some(last) and span.start <= last.end {
       apart[apart.size - 1] = Span { start: last.start, end: max(last.end, span.end) }
     } else {

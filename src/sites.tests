@@ -32,6 +32,14 @@ test "doubtful hours are refused" {
   expect hours_of(each("", "9:00-5:00", "9:00-9:00", "9-17", "9:00", "sunrise-sunset")) is none
 }
 
+test "an opening time that could be morning or afternoon is refused" {
+  expect hours_of(each("1:00-5:00 PM", "6:00-7:00; 04:30 - 8:00pm")) is none
+  expect hours_of(each("9:00-5:00 PM", "9:00 AM-5:00 PM")) == [(540, 1020)]
+  expect hours_of(each("13:00-5:00 PM", "1:00 PM-5:00 PM")) == [(780, 1020)]
+  expect hours_of("12:00-5:00 PM") == [(720, 1020)]
+  expect hours_of("1:00 AM-5:00 PM") == [(60, 1020)]
+}
+
 test "a site can't be listed again without its closure" {
   expect parse(headings + "Spit,always,yes\n SPIT ,always,no\n", winter) fails sheet.Mistake {
     line: 3,
