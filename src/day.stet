@@ -13,9 +13,13 @@ pub type Day {
   pub readonly roads: Roads,
 }
   claim every site in @sites { not nesting.is_in_force(site.nesting, @date) }
+  // The roads join these sites, and no others.
+  claim @roads.keys.size == @sites.size
+  claim every i, site in @sites { @roads.keys[i] == site.key() }
 
 pub fn Day.new(date: Date, sun: Sun, all_sites: [Site], drives: Drives) -> Day {
   claim result.date == date and result.sun == sun
+  claim identical(result.roads.drives, drives)
 
   // The day has just the sites that have hours and no nesting closure.
   claim every site in result.sites { all_sites.has(site) and not site.hours.is_empty() }

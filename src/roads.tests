@@ -1,3 +1,5 @@
+import random
+
 const headings = "from,to,minutes\n"
 
 fn named(names: [Str]) -> List<Site> { names.map(name => Site { name, hours: [] }) }
@@ -23,6 +25,30 @@ test "a chain goes round a closed site" {
   drives = "a,b,1\nb,c,1\na,d,30\nd,c,30\n"
   expect roads_of(drives, ["a", "c", "d"]).minutes(0, 1) == 60
   expect roads_of(drives, ["a", "c"]).minutes(0, 1) is none
+}
+
+test "a chain may take a whole day, but no more" {
+  roads = roads_of("a,b,720\nb,c,720\nc,d,1\n", ["a", "b", "c", "d"])
+  expect roads.minutes(0, 2) == 1440
+  expect roads.minutes(0, 3) is none
+}
+
+// The proofs don't say that `via` ends. Only a loop of drives that take no time could trap it.
+test "a chain never goes round in circles, among sites that are no time apart" (seed: u64) {
+  var rng = random.new(seed), drives: Drives = Map()
+  places = List.filled_by(12, place => Site { name: "{place}", hours: [] })
+  for _ in 0..24 {
+    drives[(places[rng.below(12)].key(), places[rng.below(12)].key())] = rng.below(4) / 3
+  }
+
+  roads = Roads(drives, places)
+  for from in 0..12 {
+    for to in 0..12 {
+      if to == from or roads.minutes(from, to) is none { continue }
+      chain = roads.via(from, to) + [from, to]
+      expect Set.of(chain).size == chain.size
+    }
+  }
 }
 
 test "a bad drive is refused" {
