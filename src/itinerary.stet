@@ -63,8 +63,7 @@ fn Itinerary.describe(self, entry: Entry) -> Text {
     :watch(i) => "Stop {i + 1}: {@site_name(i)}"
     :wait => "Wait"
     :drive(i) => {
-      passed = @today.roads.via(@plan.stops[i - 1].site, @plan.stops[i].site)
-      names = passed.map(site => @today.sites[site].name)
+      names = @plan.passed[i].map(site => @today.sites[site].name)
       "Drive to {@site_name(i)}" + if names.is_empty() { "" } else { " via {names.join(", ")}" }
     }
   }

@@ -1,7 +1,9 @@
 // The finished plan. Its claims hold whatever the search comes up with.
 import ./day { Day }
 import ./forecast { Forecast }
+import ./nesting
 import ./prospects
+import ./roads
 import ./route { Stop }
 import ./search
 import ./tally { Tally }
@@ -9,22 +11,59 @@ import ./timeline { Entry }
 
 pub type Plan {
   pub readonly stops: List<Stop>,
+  pub readonly passed: List<List<Size>>,  // the sites that the drive to each stop goes through
   pub readonly entries: List<Entry>,
   pub readonly tallies: List<Tally>,
 }
 
+// The drive takes the time that the birder listed for it. If he listed none, it takes the sum of
+// his times from site to site along the way.
+spec fn takes_stated_time(today: Day, from: Stop, passed: [Size], to: Stop) -> Bool {
+  if roads.stated_minutes(today.roads.drives, today.roads.keys, from.site, to.site)
+      is some(stated) {
+    passed.is_empty() and to.drive == stated
+  } else {
+    roads.chain_minutes(today.roads.drives, today.roads.keys, from.site, passed + [to.site])
+      == to.drive
+  }
+}
+
 pub fn Plan.new(today: Day, forecast: Forecast, effort: Size) -> Plan {
   claim every stop in result.stops { route.is_allowed(today, stop) }
+  claim every stop in result.stops { stop.watch.end - stop.watch.start >= route.shortest_stay }
+  claim route.fits_before(today.sun.dusk, result.stops)
+
+  // The day starts at its first stop, and each drive after that takes the birder's own time.
+  claim result.passed.size == result.stops.size
+  claim if result.stops.first() is some(first) { first.drive == 0 }
   claim every i in 1..result.stops.size {
     today.roads.minutes(result.stops[i - 1].site, result.stops[i].site) == result.stops[i].drive
   }
 
+  claim every i in 1..result.stops.size {
+    takes_stated_time(today, result.stops[i - 1], result.passed[i], result.stops[i])
+  }
+
+  // No drive goes through a nesting closure.
+  claim every way in result.passed {
+    every site in way {
+      site < today.sites.size and not nesting.is_in_force(today.sites[site].nesting, today.date)
+    }
+  }
+
+  // The entries fill the day, with each visit and drive in its place, and waiting only in between.
   claim timeline.fills(result.entries, today.sun.dusk)
   claim every entry in result.entries { timeline.agrees_with(result.stops, entry) }
+  claim timeline.shows_all(result.entries, result.stops)
+
   claim result.tallies.size == forecast.species.size
 
   stops = route.lay_out(today, search.best_wishes(today, forecast, effort))
+  passed = List.filled_by(stops.size, i => {
+    if i == 0 { List<Size>() } else { today.roads.via(stops[i - 1].site, stops[i].site) }
+  })
+
   entries = timeline.of(stops, today.sun.dusk)
   tallies = prospects.tallies_of(forecast, stops)
-  Plan { stops, entries, tallies }
+  Plan { stops, passed, entries, tallies }
 }

@@ -37,6 +37,8 @@ pub spec fn fits_before(dusk: Int, stops: [Stop]) -> Bool {
 pub fn lay_out(today: Day, wishes: [Wish]) -> List<Stop> {
   claim every stop in result { is_allowed(today, stop) }
   claim fits_before(today.sun.dusk, result)
+  claim every stop in result { stop.watch.end - stop.watch.start >= shortest_stay }
+  claim if result.first() is some(first) { first.drive == 0 }
   claim every i in 1..result.size {
     today.roads.minutes(result[i - 1].site, result[i].site) == result[i].drive
   }
@@ -81,6 +83,7 @@ fn first_opening(hours: [Span], earliest: Int, latest: Minutes, stay: Stay) -> S
   claim if result is some(watch) {
     earliest <= watch.start
       and watch.end <= latest
+      and watch.end - watch.start >= shortest_stay
       and any open in hours { open.start <= watch.start and watch.end <= open.end }
   }
 

@@ -14,11 +14,33 @@ pub spec fn fills(entries: [Entry], end: Int) -> Bool {
   }) and end == if entries.is_empty() { 0 } else { entries[entries.size - 1].span.end }
 }
 
+// A drive starts as the visit before it ends, and a wait takes no time from a drive or a visit.
 pub spec fn agrees_with(stops: [Stop], entry: Entry) -> Bool {
   match entry.activity {
-    :drive(i) => i < stops.size and entry.span.end - entry.span.start == stops[i].drive
-    :wait => true
+    :drive(i) => i < stops.size
+      and entry.span.start == departure_for(stops, i)
+      and entry.span.end - entry.span.start == stops[i].drive
+    :wait => every i, stop in stops {
+      is_outside(entry.span, departure_for(stops, i), departure_for(stops, i) + stop.drive)
+        and is_outside(entry.span, stop.watch.start, stop.watch.end)
+    }
     :watch(i) => i < stops.size and entry.span == stops[i].watch
+  }
+}
+
+spec fn departure_for(stops: [Stop], i: Int) -> Int {
+  if stops.get(i - 1) is some(before) { before.watch.end } else { 0 }
+}
+
+spec fn is_outside(span: Span, start: Int, end: Int) -> Bool {
+  span.end <= start or end <= span.start
+}
+
+// No visit or drive is left out, or passed off as waiting.
+pub spec fn shows_all(entries: [Entry], stops: [Stop]) -> Bool {
+  every i, stop in stops {
+    entries.has(Entry { activity: :watch(i), span: stop.watch })
+      and (stop.drive == 0 or any entry in entries { entry.activity == :drive(i) })
   }
 }
 
@@ -28,12 +50,7 @@ pub fn of(stops: [Stop], dusk: Minutes) -> List<Entry> {
   claim fills(result, dusk)
   claim result.sum(entry => entry.span.end - entry.span.start) == dusk
   claim every entry in result { agrees_with(stops, entry) }
-
-  // No visit or drive is left out, or passed off as waiting.
-  claim every i, stop in stops {
-    result.has(Entry { activity: :watch(i), span: stop.watch })
-      and (stop.drive == 0 or any entry in result { entry.activity == :drive(i) })
-  }
+  claim shows_all(result, stops)
 
   var entries = List<Entry>(), now: Minutes = 0
   for i, stop in stops {
