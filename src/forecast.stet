@@ -34,6 +34,9 @@ pub type Outlook {
   odds_per_minute: List<F64>,
   odds_since_midnight: List<F64>,
 }
+  claim every i, number in @species {
+    every j in 0..i { @species[j] != number }
+  }
 
 // A checklist, with its species as positions in the outlook's `species`.
 data Evidence { conditions: Conditions, minutes: F64, found: List<Size> }
@@ -101,6 +104,12 @@ fn estimate_odds_per_minute(
 }
 
 fn Outlook.new(checklist_count: Size, take species: List<Size>, slots: [List<F64>]) -> Outlook {
+  proved require every i, number in species {
+    every j in 0..i { species[j] != number }
+  }
+
+  claim result.species == old species and result.checklist_count == checklist_count
+
   var odds_per_minute = List<F64>(), odds_since_midnight = List<F64>()
   var so_far = List.filled(species.size, 0.0)
   for rates in slots {
@@ -124,9 +133,21 @@ fn worthwhile_span(slots: [List<F64>]) -> Span? {
   Span { start: first * slot_minutes, end: (last + 1) * slot_minutes }
 }
 
+// The odds of one of `species`, for someone who had watched here from midnight until this time.
+spec fn Outlook.odds_by(self, position: Int, time: Minutes) -> F64 {
+  cell = time / slot_minutes * @species.size + position
+  (@odds_since_midnight.get(cell) else 0.0)
+    + (@odds_per_minute.get(cell) else 0.0) * F64(time % slot_minutes)
+}
+
+pub spec fn Outlook.odds_during(self, position: Int, watch: Span) -> F64 {
+  @odds_by(position, watch.end) - @odds_by(position, watch.start)
+}
+
 // Adds the odds that a visit builds up to `odds`, which has a cell for each of `species`.
 pub simd fn Outlook.add_odds(self, watch: Span, edit odds: [F64]) {
   require odds.size == @species.size
+  claim every i in 0..odds.size { identical(odds[i], (old odds)[i] + @odds_during(i, watch)) }
 
   (start_odds, start_rates, start_minutes) = @slot_at(watch.start)
   (end_odds, end_rates, end_minutes) = @slot_at(watch.end)

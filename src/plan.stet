@@ -56,7 +56,15 @@ pub fn Plan.new(today: Day, forecast: Forecast, effort: Size) -> Plan {
   claim every entry in result.entries { timeline.agrees_with(result.stops, entry) }
   claim timeline.shows_all(result.entries, result.stops)
 
+  // The tallies are those of these stops, each at its own site and time.
   claim result.tallies.size == forecast.species.size
+  claim prospects.are_tallies_of(forecast, result.stops, result.tallies)
+  claim tally.expected_total(result.tallies) <= forecast.species.size * tally.certain
+  claim every species, each in result.tallies {
+    every i, stop in result.stops {
+      each.gains[i] == 0 or prospects.is_offered(forecast, stop, species)
+    }
+  }
 
   stops = route.lay_out(today, search.best_wishes(today, forecast, effort))
   passed = List.filled_by(stops.size, i => {
