@@ -7,7 +7,7 @@ import ./checklists { Checklist, History }
 import ./clock { Minutes, Span }
 import ./conditions { Conditions }
 import ./day { Day }
-import ./sites { Key }
+import ./sites { Key, Site }
 import ./sun { SunTable }
 import ./tides { TideTable }
 
@@ -41,39 +41,94 @@ pub type Outlook {
 // A checklist, with its species as positions in the outlook's `species`.
 data Evidence { conditions: Conditions, minutes: F64, found: List<Size> }
 
+// One of the birder's checklists from this site has the species.
+pub spec fn is_on_record(history: History, site: Key, species: Size) -> Bool {
+  any checklist in history.checklists {
+    checklist.outing.site == site and checklist.found.has(species)
+  }
+}
+
 pub fn Forecast.new(
   today: Day,
   history: History,
   suns: SunTable,
   tide_table: TideTable,
 ) -> Forecast {
+  claim result.species == history.species and result.outlooks.size == today.sites.size
+
+  // A site offers the birds on its own checklists, and no others.
+  claim every i, site in today.sites {
+    every number: Size {
+      result.outlooks[i].species.has(number) == is_on_record(history, site.key(), number)
+    }
+  }
+
+  by_site = group_by_site(history.checklists)
+  outlooks = today.sites.map(
+    site => outlook_for(site, by_site.get(site.key()) else [], today, suns, tide_table)
+  )
+  Forecast { species: history.species, outlooks }
+}
+
+fn group_by_site(all: [Checklist]) -> Map<Key, List<Checklist>> {
+  claim every site: Key {
+    identical(result.get(site) else [], all.filter(checklist => checklist.outing.site == site))
+  }
+
   var by_site = Map<Key, List<Checklist>>()
-  for checklist in history.checklists {
+  for i, checklist in all {
+    invariant every site: Key {
+      identical(by_site.get(site) else [], all[..i].filter(each => each.outing.site == site))
+    }
+
     by_site.get_or_insert(checklist.outing.site, []).push(checklist)
   }
 
-  outlooks = today.sites.map(site => {
-    var positions = Map<Size, Size>(), evidence = List<Evidence>()
-    for checklist in by_site.get(site.key()) else [] {
-      var found = List<Size>()
-      for number in checklist.found { found.push(positions.get_or_insert(number, positions.size)) }
-      evidence.push(Evidence {
-        conditions: conditions.during(checklist.outing, site, suns, tide_table),
-        minutes: F64(checklist.outing.minutes),
-        found,
-      })
+  by_site
+}
+
+fn outlook_for(
+  site: Site,
+  its_checklists: [Checklist],
+  today: Day,
+  suns: SunTable,
+  tide_table: TideTable,
+) -> Outlook {
+  claim every number: Size {
+    result.species.has(number) == any checklist in its_checklists { checklist.found.has(number) }
+  }
+
+  var positions = Map<Size, Size>(), evidence = List<Evidence>()
+  for i, checklist in its_checklists {
+    invariant every number: Size {
+      positions.has(number) == any earlier in its_checklists[..i] { earlier.found.has(number) }
     }
 
-    slots = List.filled_by(slot_count, slot => {
-      middle = min(slot * slot_minutes + slot_minutes / 2, clock.minutes_per_day)
-      now = conditions.at(site, middle, today.sun, tide_table.phase(today.date, middle))
-      estimate_odds_per_minute(evidence, positions.size, now)
+    evidence.push(Evidence {
+      conditions: conditions.during(checklist.outing, site, suns, tide_table),
+      minutes: F64(checklist.outing.minutes),
+      found: positions_of(checklist.found, edit positions),
     })
+  }
 
-    Outlook(evidence.size, positions.keys(), slots)
+  slots = List.filled_by(slot_count, slot => {
+    middle = min(slot * slot_minutes + slot_minutes / 2, clock.minutes_per_day)
+    now = conditions.at(site, middle, today.sun, tide_table.phase(today.date, middle))
+    estimate_odds_per_minute(evidence, positions.size, now)
   })
 
-  Forecast { species: history.species, outlooks }
+  Outlook(evidence.size, positions.keys(), slots)
+}
+
+// A species that's new to the site gets the next position.
+fn positions_of(numbers: Set<Size>, edit positions: Map<Size, Size>) -> List<Size> {
+  claim every number: Size {
+    positions.has(number) == ((old positions).has(number) or numbers.has(number))
+  }
+
+  var found = List<Size>()
+  for number in numbers { found.push(positions.get_or_insert(number, positions.size)) }
+  found
 }
 
 // The odds per minute are the checklists that had the species, over the minutes of those that

@@ -1,4 +1,5 @@
 // The finished plan. Its claims hold whatever the search comes up with.
+import ./checklists { History }
 import ./day { Day }
 import ./forecast { Forecast }
 import ./nesting
@@ -6,7 +7,9 @@ import ./prospects
 import ./roads
 import ./route { Stop }
 import ./search
+import ./sun { SunTable }
 import ./tally { Tally }
+import ./tides { TideTable }
 import ./timeline { Entry }
 
 pub type Plan {
@@ -74,4 +77,27 @@ pub fn Plan.new(today: Day, forecast: Forecast, effort: Size) -> Plan {
   entries = timeline.of(stops, today.sun.dusk)
   tallies = prospects.tallies_of(forecast, stops)
   Plan { stops, passed, entries, tallies }
+}
+
+// No bird is counted or named at a stop unless one of the birder's checklists has it at that site.
+pub proof fn promises_are_on_record(
+  today: Day,
+  history: History,
+  suns: SunTable,
+  tide_table: TideTable,
+  effort: Size,
+  i: Size,
+) {
+  claim if Forecast(today, history, suns, tide_table) returns outlook
+      and Plan(today, outlook, effort) returns plan
+      and i < plan.stops.size {
+    site = today.sites[plan.stops[i].site].key()
+    (every species, each in plan.tallies {
+      each.gains[i] == 0 or forecast.is_on_record(history, site, species)
+    })
+      and every bird in prospects.targets_at(plan.tallies, i)
+          + prospects.hanging_on(outlook, plan.stops, i) {
+            forecast.is_on_record(history, site, bird.species)
+          }
+  }
 }

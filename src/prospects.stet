@@ -145,6 +145,12 @@ fn chances_at(forecast: Forecast, stop: Stop, earlier: [Stop]) -> List<Chance> {
 
 // The birds to look for at a stop, best first, each with the chance that it's first found there.
 pub fn targets_at(tallies: [Tally], stop: Size) -> List<Bird> {
+  claim every bird in result {
+    bird.species < tallies.size
+      and bird.chance > 0
+      and tallies[bird.species].gains.get(stop) == bird.chance
+  }
+
   birds = best_first(List.filled_by(tallies.size, species => {
     Bird { species, chance: tallies[species].gains[stop] }
   }))
@@ -156,16 +162,23 @@ pub fn targets_at(tallies: [Tally], stop: Size) -> List<Bird> {
 // The birds that would lose over four fifths of their chance if this stop were skipped, best first,
 // each with its chance for the whole day.
 pub fn hanging_on(forecast: Forecast, stops: [Stop], stop: Size) -> List<Bird> {
+  require stop < stops.size
+  claim every bird in result { is_offered(forecast, stops[stop], bird.species) }
+
   whole_day = tallies_of(forecast, stops)
   skipping = tallies_of(forecast, stops[..stop] + stops[stop + 1..])
   var birds = List<Bird>()
   for species, each in whole_day {
-    if 5 * skipping[species].found < each.found { birds.push(Bird { species, chance: each.found }) }
+    if each.gains[stop] > 0 and 5 * skipping[species].found < each.found {
+      birds.push(Bird { species, chance: each.found })
+    }
   }
 
   best_first(birds)
 }
 
 fn best_first(birds: [Bird]) -> List<Bird> {
+  claim every bird in result { birds.has(bird) and bird.chance >= least_named_chance }
+
   birds.filter(bird => bird.chance >= least_named_chance).sorted_by(bird => -bird.chance)
 }
