@@ -8,10 +8,15 @@ import re
 import subprocess
 import time
 
+import model
+
 DATE = "2027-05-15"
 NESTING = {"no": False, "Mar 1 to May 14": False, "May 16 to Feb 1": False,
            "yes": True, "May 15 to Aug 1": True, "Nov 1 to May 15": True}
-Site = collections.namedtuple("Site", "hours is_nesting birds")
+Site = collections.namedtuple("Site", "hours is_nesting birds tide checklists")
+
+# The program rounds a chance down by up to two millionths at each stop.
+ROUNDING_PER_STOP = 2e-6
 
 
 def clock(minutes):
@@ -20,6 +25,11 @@ def clock(minutes):
 
 def minutes_of(text):
     return int(text[:2]) * 60 + int(text[3:])
+
+
+def make_turns(rng):
+    first = rng.randrange(2)
+    return [(at, (first + i) % 2 / 2) for i, at in enumerate(range(rng.randint(0, 370), 1440, rng.randint(350, 390)))]
 
 
 def make_county(folder, rng, site_count, checklist_count, species_count):
@@ -31,23 +41,28 @@ def make_county(folder, rng, site_count, checklist_count, species_count):
             file.writelines(row + "\n" for row in rows)
 
     sunrise, dusk = rng.randint(240, 480), rng.randint(1000, 1440)
-    write("sun", ["date,sunrise,dusk", f"{DATE},{clock(sunrise)},{clock(dusk)}"])
+    almanac = model.Almanac(DATE, {DATE: (sunrise, dusk)}, {DATE: make_turns(rng)})
+    for year in range(1990, 2027, 4):
+        almanac.suns[f"{year}-05-{rng.randint(1, 31):02}"] = (sunrise + rng.randint(-20, 20), dusk - rng.randint(0, 20))
+        almanac.turns.update({f"{year}-05-{day:02}": make_turns(rng) for day in range(1, 32)})
+    write("sun", ["date,sunrise,dusk"] + [
+        f"{date},{clock(rises)},{clock(sets)}" for date, (rises, sets) in almanac.suns.items()])
     write("tides", ["date,time,tide"] + [
-        f"{DATE},{clock(at)},{['low', 'high'][i % 2]}"
-        for i, at in enumerate(range(rng.randint(0, 370), 1440, 372))])
+        f"{date},{clock(at)},{'high' if phase else 'low'}" for date, turns in almanac.turns.items() for at, phase in turns])
 
     sites, points, residents, rows = {}, {}, {}, ["site,hours,nesting,tide"]
     for name in (f"Site {i}" for i in range(site_count)):
         bounds = rng.choice([[0, 1440], [sunrise, dusk], sorted(rng.sample(range(1441), 4))])
         hours = list(zip(bounds[::2], bounds[1::2]))
         nesting = rng.choice(list(NESTING) + ["no"] * 10)
-        sites[name] = Site(hours, NESTING[nesting], set())
+        tide = rng.choice([""] * 6 + list(model.PHASES))
+        sites[name] = Site(hours, NESTING[nesting], set(), tide, collections.defaultdict(set))
         points[name] = (rng.uniform(0, 90), rng.uniform(0, 90))
         habitat = rng.randrange(species_count)
         residents[name] = {round(rng.gauss(habitat, species_count / 8)) % species_count: rng.random() ** 2
                            for _ in range(species_count // 4)}
         spans = "; ".join(f"{clock(opens)}-{clock(closes)}" for opens, closes in hours)
-        rows.append(f"{name},{spans},{nesting},{rng.choice(['', '', '', 'low', 'high'])}")
+        rows.append(f"{name},{spans},{nesting},{tide}")
     write("sites", rows)
 
     drives = {}
@@ -59,14 +74,16 @@ def make_county(folder, rng, site_count, checklist_count, species_count):
     rows, names = ["Location,Date,Time,Duration (Min),Common Name"], list(sites)
     for _ in range(checklist_count):
         name, start, length = rng.choice(names), rng.randrange(1440), rng.randint(5, 90)
-        outing = f"{name},{rng.randint(1990, 2026)}-05-{rng.randint(1, 31):02},{clock(start)},{length}"
+        date = f"{rng.randint(1990, 2026)}-05-{rng.randint(1, 31):02}"
+        outing = f"{name},{date},{clock(start)},{length}"
         is_night = not sunrise - 45 < start < dusk
         found = [f"Bird {bird}" for bird, chance in residents[name].items()
                  if (bird % 15 == 0) == is_night and rng.random() < 1 - (1 - chance) ** (length / 45)]
         sites[name].birds.update(found)
+        sites[name].checklists[model.Outing(date, start, length)].update(found)
         rows += [f"{outing},{bird}" for bird in found or [""]]
     write("checklists", rows)
-    return sites, drives, dusk
+    return sites, drives, almanac
 
 
 def audit(printed, sites, drives, dusk):
@@ -108,17 +125,58 @@ def audit(printed, sites, drives, dusk):
     return tenths / 10
 
 
+def audit_chances(printed, sites, almanac):
+    """Works out every printed chance again, for the printed stops."""
+    stops = re.findall(r"^(\S{5})-(\S{5}) +\d+ min  Stop \d+: (.*)\n((?: .*\n)*)", printed, re.M)
+    visits = [(name, model.odds_of_visit(almanac, sites[name].tide, sites[name].checklists,
+                                         minutes_of(start), minutes_of(end)))
+              for start, end, name, _ in stops]
+    whole_day, slack = model.chances(visits), ROUNDING_PER_STOP * len(stops)
+    for i, (start, end, name, details) in enumerate(stops):
+        before, after = model.chances(visits[:i]), model.chances(visits[:i + 1])
+        so_far = float(re.search(r"([\d.]+) so far", details)[1])
+        assert abs(so_far - sum(after.values())) <= 0.05 + slack * len(after), name
+
+        gains = {bird: after[bird] - before[bird] for bird in after}
+        targets = listed_birds(details, gains, slack)
+        least = 0.1 if len(targets) >= 3 else 0.01
+        assert all(gains[bird] >= 0.1 - slack for bird in targets[3:]), name
+        for bird in gains.keys() - targets:
+            assert gains[bird] < least + slack and all(gains[bird] <= gains[each] + slack for each in targets), bird
+
+        section = re.search(rf"^  Stop {i + 1}: {name}, {start}-{end}\n((?:    .*\n)+)", printed, re.M)
+        hanging = listed_birds(section[1] if section else "", whole_day, slack)
+        skipping = model.chances(visits[:i] + visits[i + 1:])
+        for bird, chance in whole_day.items():
+            margin = min(chance / 5 - skipping[bird], chance - 0.01)
+            assert margin > -slack if bird in hanging else margin < slack, (name, bird)
+        assert set(re.findall(r"\*(Bird \d+)", details)) == set(hanging) & set(targets), name
+
+
+def listed_birds(text, chances, slack):
+    """Returns the birds in a printed list, which has to be best first, with these chances."""
+    listed = re.findall(r"(Bird \d+) (>99|\d+)%", text)
+    for bird, percent in listed:
+        assert abs(chances[bird] - int(percent.replace(">99", "100")) / 100) <= 0.005 + slack, (bird, percent)
+        assert chances[bird] >= 0.01 - slack, bird
+    birds = [bird for bird, _ in listed]
+    assert len(set(birds)) == len(birds), text
+    assert all(chances[first] >= chances[second] - slack for first, second in zip(birds, birds[1:])), text
+    return birds
+
+
 def is_next_door(here, there, drives):
     """A drive of no minutes has no line in the itinerary."""
     return drives.get((here, there), drives.get((there, here))) == 0
 
 
 def check(folder, seed, *size, effort):
-    county = make_county(folder, random.Random(seed), *size)
+    sites, drives, almanac = make_county(folder, random.Random(seed), *size)
     began = time.monotonic()
     printed = subprocess.check_output(
         [os.environ["PROGRAM"], folder, "--date", DATE, "--effort", str(effort)], text=True)
-    expected = audit(printed, *county)
+    expected = audit(printed, sites, drives, almanac.suns[DATE][1])
+    audit_chances(printed, sites, almanac)
     print(f"{folder}: {expected} species in {time.monotonic() - began:.1f} s")
     return expected
 

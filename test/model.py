@@ -1,0 +1,83 @@
+"""A slow, plain version of the estimates that README.md and NOTES.md describe, for audit.py."""
+import collections
+import datetime
+import math
+
+# By date, `suns` has sunrise and dusk, and `turns` has each tide's time and phase.
+Almanac = collections.namedtuple("Almanac", "big_day suns turns")
+Outing = collections.namedtuple("Outing", "date start minutes")
+Moment = collections.namedtuple("Moment", "is_dark after_sunrise tide")
+PHASES = {"low": 0, "rising": 0.25, "high": 0.5, "falling": 0.75}
+
+
+def sun_on(almanac, date):
+    def days_apart(listed):
+        days = abs((datetime.date.fromisoformat("2001" + listed[4:])
+                    - datetime.date.fromisoformat("2001" + date[4:])).days)
+        return min(days, 365 - days)
+
+    return almanac.suns.get(date) or almanac.suns[min(sorted(almanac.suns), key=days_apart)]
+
+
+def tide_at(turns, time):
+    for (start, phase), (end, _) in zip(turns, turns[1:]):
+        if start <= time < end:
+            return phase + 0.5 * (time - start) / (end - start)
+    start, phase = turns[0] if time < turns[0][0] else turns[-1]
+    return (phase + (time - start) / 745) % 1
+
+
+def past_moment(almanac, usual_tide, outing):
+    sunrise, dusk = sun_on(almanac, outing.date)
+    has_daylight = any(sunrise - 45 <= minute % 1440 < dusk
+                       for minute in range(outing.start, outing.start + outing.minutes))
+    middle, turns = outing.start + outing.minutes // 2, almanac.turns.get(outing.date)
+    tide = None if not usual_tide else tide_at(turns, middle) if turns else PHASES[usual_tide]
+    return Moment(not has_daylight, middle - sunrise, tide)
+
+
+def bell(distance, spread):
+    return math.exp(-(distance / spread) ** 2 / 2)
+
+
+def odds_per_minute(almanac, usual_tide, evidence, time):
+    after_sunrise = time - almanac.suns[almanac.big_day][0]
+    alike = [each for each in evidence if each[0].is_dark == (after_sunrise < -45)]
+    weighed = []
+    for moment, minutes, birds in alike:
+        apart = abs(after_sunrise - moment.after_sunrise)
+        by_hour = bell(min(apart, abs(1440 - apart)), 240) if moment.is_dark else bell(apart, 75)
+        weight = max(by_hour, 0.15 / len(alike))
+        if usual_tide:
+            gap = abs(tide_at(almanac.turns[almanac.big_day], time) - moment.tide)
+            weight *= bell(min(gap, 1 - gap), 0.12)
+        weighed.append((weight, minutes, birds))
+    if not weighed:
+        return {}
+
+    mean_minutes = sum(weight * minutes for weight, minutes, _ in weighed) / sum(each[0] for each in weighed)
+    return {bird: sum(weight for weight, _, birds in weighed if bird in birds)
+            / (sum(weight * minutes for weight, minutes, birds in weighed if bird not in birds) + mean_minutes / 2)
+            for bird in set().union(*(birds for _, _, birds in weighed))}
+
+
+def odds_of_visit(almanac, usual_tide, checklists, start, end):
+    evidence = [(past_moment(almanac, usual_tide, outing), outing.minutes, birds)
+                for outing, birds in checklists.items()]
+    odds = collections.Counter()
+    for quarter, minutes in collections.Counter(minute // 15 for minute in range(start, end)).items():
+        for bird, rate in odds_per_minute(almanac, usual_tide, evidence, quarter * 15 + 7).items():
+            odds[bird] += rate * minutes
+    return odds
+
+
+def chances(visits):
+    """Each bird's chance of being found at all on these visits, each a site and its odds."""
+    by_site = collections.defaultdict(collections.Counter)
+    for site, odds in visits:
+        by_site[site].update(odds)
+    missed = collections.defaultdict(lambda: 1)
+    for odds in by_site.values():
+        for bird in odds:
+            missed[bird] /= 1 + odds[bird]
+    return collections.Counter({bird: 1 - chance for bird, chance in missed.items()})
