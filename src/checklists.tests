@@ -62,3 +62,7 @@ test "a real name may hold an \"and\", or another bird's name" {
   expect history_of("{headings}Marsh,2026-05-10,06:00,30,{birds}\n").species
     == ["Black and white Warbler", "Jay", "Siberian Jay"]
 }
+
+test "a checklist from the big day itself counts" {
+  expect history_of("{headings}Marsh,2027-05-15,00:10,30,Sora\n").checklists.size == 1
+}

@@ -92,6 +92,22 @@ test "with no checklists, the day is empty and the reason is given" with scenari
   })
 }
 
+test "a site that opens at sunrise waits for the big day's own sunrise" with scenarios {
+  with_tool(() => {
+    write_file("in/sites.csv", "site,hours,nesting,tide\nFlats,sunrise-12:00,,low\n")
+    write_file("in/drives.csv", "from,to,minutes\n")
+    write_file(
+      "in/checklists.csv",
+      "site,date,time,minutes,species\nFlats,2026-05-12,06:00,60,Dunlin\n",
+    )
+    expect plan_for("2027-04-30").stdout.contains("06:00-12:00   360 min  Stop 1: Flats\n")
+
+    printed = plan_for("2027-05-15").stdout
+    expect printed.contains("05:45-12:00   375 min  Stop 1: Flats\n")
+    expect printed.contains("tide high to low\n") and not printed.contains("Left out")
+  })
+}
+
 test "the same files give the same plan" with scenarios {
   with_tool(() => { expect plan_for("2027-05-15") == plan_for("2027-05-15") })
 }

@@ -62,6 +62,8 @@ def make_county(folder, rng, site_count, checklist_count, species_count):
         residents[name] = {round(rng.gauss(habitat, species_count / 8)) % species_count: rng.random() ** 2
                            for _ in range(species_count // 4)}
         spans = "; ".join(f"{clock(opens)}-{clock(closes)}" for opens, closes in hours)
+        if bounds == [sunrise, dusk]:
+            spans = "sunrise-dusk"
         rows.append(f"{name},{spans},{nesting},{tide}")
     write("sites", rows)
 

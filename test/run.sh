@@ -14,3 +14,10 @@ code=0
 "$PROGRAM" missing --date 2027-05-15 2> error || code=$?
 [ "$code" = 2 ]
 grep -q 'no such file or folder' error
+
+if [ -w /dev/full ]; then
+  code=0
+  "$PROGRAM" "$example" --date 2027-05-15 --effort 1 > /dev/full 2> error || code=$?
+  [ "$code" = 3 ]
+  grep -q 'output was lost' error
+fi
