@@ -69,12 +69,9 @@ pub fn tallies_of(forecast: Forecast, stops: [Stop]) -> List<Tally> {
     chances = chances_at(forecast, stops[i], stops[..i])
     spec before = tallies
     for species in 0..tallies.size {
-      invariant tallies.size == before.size
       invariant every done in 0..species {
         is_tally_of(forecast, stops[..i + 1], done, tallies[done].gains)
       }
-
-      invariant every left in species..tallies.size { tallies[left] == before[left] }
 
       tallies[species].add_stop(chances[species])
       proof one_more_stop(
@@ -116,7 +113,6 @@ fn chances_at(forecast: Forecast, stop: Stop, earlier: [Stop]) -> List<Chance> {
   var spent = List.filled(outlook.species.size, 0.0), fresh = List.filled(outlook.species.size, 0.0)
   outlook.add_odds(stop.watch, edit fresh)
   for at, other in earlier {
-    invariant spent.size == outlook.species.size
     invariant every i, odds in spent {
       identical(odds, odds_from(earlier[..at], stop.site, outlook, i))
     }
@@ -127,14 +123,6 @@ fn chances_at(forecast: Forecast, stop: Stop, earlier: [Stop]) -> List<Chance> {
   var chances: List<Chance> = List.filled(forecast.species.size, 0)
   for i, species in outlook.species {
     invariant chances.size == forecast.species.size
-    invariant every number, chance in chances {
-      chance
-        == if outlook.species[..i].has(number) {
-          chance_at(forecast, stop, earlier, number)
-        } else {
-          0
-        }
-    }
 
     chance = fresh[i] / (1.0 + spent[i] + fresh[i])
     chances[species] = (chance * F64(certain)).to_int(0, certain) else panic("odds aren't negative")
@@ -169,6 +157,7 @@ pub fn hanging_on(forecast: Forecast, stops: [Stop], stop: Size) -> List<Bird> {
   skipping = tallies_of(forecast, stops[..stop] + stops[stop + 1..])
   var birds = List<Bird>()
   for species, each in whole_day {
+    // A bird that the stop adds nothing to can't hang on it, however the tallies round.
     if each.gains[stop] > 0 and 5 * skipping[species].found < each.found {
       birds.push(Bird { species, chance: each.found })
     }

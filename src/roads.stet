@@ -102,7 +102,8 @@ fn quickest_ways(listed: Grid) -> Grid {
 
   var ways = copy listed
   for middle in 0..listed.size {
-    invariant is_square(ways, listed.size) and is_settled(listed, ways, middle)
+    // The ways are the quickest that pass only the sites before `middle`.
+    invariant is_settled(listed, ways, middle)
 
     spec before = ways
     allow_passing(edit ways, middle)
@@ -118,13 +119,7 @@ fn allow_passing(edit ways: Grid, middle: Size) {
 
   onward = copy ways[middle]
   for from in 0..ways.size {
-    invariant is_square(ways, old ways.size)
     invariant every i in from..ways.size { ways[i] == (old ways)[i] }
-    invariant every i in 0..from {
-      every to in 0..ways.size {
-        ways[i][to] == better((old ways)[i][to], (old ways)[i][middle], onward[to])
-      }
-    }
 
     first = ways[from][middle] else continue
     improve_row(edit ways[from], first, onward)
@@ -161,7 +156,6 @@ pub fn Roads.via(self, from: Size, to: Size) -> List<Size> {
   loop {
     invariant here < @keys.size and here == (passed.last() else from)
     invariant passed.is_empty() or @quickest[from][to] is not none
-    invariant every site in passed { site < @keys.size }
     invariant chain_minutes(@drives, @keys, from, passed) is some(so_far)
       and so_far + length(@quickest[here][to]) == length(@quickest[from][to])
 

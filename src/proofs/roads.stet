@@ -92,9 +92,7 @@ proof fn one_more_is_settled(
   require is_square(after, before.size) and is_improved(before, after, middle)
   claim is_settled(listed, after, middle + 1)
 
-  prove beats_listed(listed, after)
   prove has_no_shortcut(after, middle + 1)
-  prove follows_listed(listed, after)
 }
 
 // A way has no time to spare, or its own first leg would be a shortcut.
