@@ -19,7 +19,7 @@
 3. I'm never sent to a site that's closed to protect nesting birds, or routed through one.
 4. Every visit falls within the site's opening hours.
 5. The printed minutes fill the day from midnight to dusk exactly, and each drive gets the time that
-   I said it takes.
+   I said it takes, or else the sum of my times along a chain of drives.
 6. I'm never promised a bird at a site where none of my checklists has it.
 
 ## Other rules

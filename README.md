@@ -41,7 +41,7 @@ written `2027-05-15`, and times `17:30` or `5:30 PM`, by the local clock.
 | | `hours` | `always`, `closed`, or times such as `00:00-02:00; sunrise-17:00; 19:00-dusk`. |
 | | `nesting` | `yes`, or dates such as `Apr 1 to Aug 31`, if it's closed to protect nesting birds. Otherwise `no` or empty. |
 | | `tide` | If the tide matters there, the one that you usually go at: `low`, `rising`, `high` or `falling`. Otherwise empty. |
-| checklists.csv | `site`, `date`, `time`, `minutes`, `species` | Put `;` between species, or give each a row. Include the outings that found nothing. The headings of eBird's "My Data" export work too. |
+| checklists.csv | `site`, `date`, `time`, `minutes`, `species` | Put `;` between species, and not commas, or give each a row. A count or a remark goes in parentheses, as in `Sora (2, heard)`. Include the outings that found nothing. The headings of eBird's "My Data" export work too. |
 | drives.csv | `from`, `to`, `minutes` | A drive goes both ways, unless you list the way back. Any that you leave out is the quickest chain of the others. |
 | sun.csv | `date`, `sunrise`, `dusk` | It needs the big day. Rows for past dates line the checklists up better. |
 | tides.csv | `date`, `time`, `tide` | Each `high` and `low`. It needs the big day if an open site is tidal. A past checklist whose date isn't here is taken to be at the site's usual tide. |
@@ -56,21 +56,24 @@ taken as independent. Weather isn't known, so a poor day will be poor everywhere
 
 ## What's proved, and what's tested
 
-These are proved for every input, once the files have been read:
+The proofs begin once the files' cells have been read, and end at the finished plan, before it's
+printed. They cover every run that finishes. That a run doesn't crash or hang is only tested.
 
-- A species adds at most one to the expected total. Each stop adds its chance times the part that
-  earlier stops missed.
-- Every visit lies within one of its site's opening periods, and ends by dusk.
-- No stop is at a site whose nesting closure is in force, including its first and last days. Such a
-  site isn't among those that the planner is given, and every other site that opens that day is.
-- The plan's drives, waits and visits run from midnight to dusk with no gap or overlap, and each
-  drive gets exactly the minutes that were worked out for it.
+| Proved | Where the proof stops |
+|-|-|
+| A species adds at most one to the expected total, and no two species have names that match. | Splitting a cell into names, and what makes two names match, are only tested. Two different names for one bird count as two. |
+| Each stop adds its own chance times the part that earlier stops missed. That chance comes from the estimates for its site, over the minutes of that visit and of any earlier ones there. | The estimates themselves are only tested. |
+| No bird is counted at a stop, made its target or said to hang on it, unless one of your checklists has it at that site. | Which rows make up a checklist is only tested, and so is which of those birds get named. |
+| Every visit lies within one of its site's opening periods, lasts at least 5 minutes and ends by dusk. Joining periods that overlap adds no minute and loses none. | Reading the hours is only tested. |
+| No stop is at a site whose nesting closure is in force, including its first and last days, and no drive passes through one. Every other site that opens that day is given to the planner. | Reading the closure's dates is only tested. A drive that you list between two open sites is trusted, since the program has no map. |
+| Each drive takes the time that you listed for it, or else for the way back. If you listed neither, it takes the sum of your times through the sites that it passes, and no other chain through the day's open sites is quicker. | Reading drives.csv is only tested. |
+| The drives, waits and visits run from midnight to dusk with no gap or overlap. Every visit is among them, and so is every drive that takes any time. A wait takes no minute from either. | Printing them, and the totals under them, is only tested. |
 
-These are only tested: reading the files, deciding which names are one species, working out drives
-and keeping them out of closed sites, estimating chances, picking the targets and the species that
-hang on a visit, and printing. `test/audit.py` checks printed plans against their files, for made-up
-counties of up to 150 sites and 20,000 checklists.
+`test/audit.py` checks printed plans against their files, for made-up counties of up to 150 sites and
+20,000 checklists. It works out each printed chance, target and star again by `test/model.py`, a
+plain version of the estimates. That shows that they follow the method above, but nobody has yet
+compared them with a real big day.
 
-The search may miss the very best route. On small cases it's tested against every route on a
-ten-minute grid. On large ones, searches of different effort end up within a percent or two of one
-another.
+A plan with no stops would satisfy the proofs, so finding a good route is only tested. The search
+may miss the very best one. On small cases it's tested against every route on a ten-minute grid. On
+large ones, searches of different effort end up within a percent or two of one another.
