@@ -67,3 +67,10 @@ test "a site offers just the birds on its own checklists" (
     expect outlook.odds_per_minute.all(rate => 0.0 <= rate < F64.infinity())
   }
 }
+
+test "short outings that found nothing don't make a long walk's bird more likely" {
+  walk = "marsh,2026-05-10,05:30,180,Sora\n"
+  blanks = [11, 12, 13].map(day => "marsh,2026-05-{day},07:00,5,\n").join("")
+  visit = [span("06:30", "07:30")]
+  expect percent(marsh(walk + blanks), "Sora", visit) < percent(marsh(walk), "Sora", visit)
+}
