@@ -74,3 +74,34 @@ test "short outings that found nothing don't make a long walk's bird more likely
   visit = [span("06:30", "07:30")]
   expect percent(marsh(walk + blanks), "Sora", visit) < percent(marsh(walk), "Sora", visit)
 }
+
+type Length = Int where 1 <= it <= clock.minutes_per_day
+data Past { start: Minutes, minutes: Length, has_sora: Bool }
+type Pasts = List<Past> where it.size <= 8
+
+// The Sora's odds per minute in each slot, given these checklists, each from a different year.
+fn sora_rates(is_tidal: Bool, pasts: [Past]) -> List<F64> {
+  var rows = ""
+  for ago, past in pasts {
+    birds = if past.has_sora { "Sora" } else { "" }
+    rows.add("marsh,{2026 - ago}-05-15,{clock.format(past.start)},{past.minutes},{birds}\n")
+  }
+
+  today = may_day(if is_tidal { "marsh,always,,low\n" } else { "marsh,always\n" })
+  rates = forecast_for(today, rows).outlooks[0].odds_per_minute
+  if rates.is_empty() { List.filled(slot_count, 0.0) } else { rates }
+}
+
+test "missing a bird never makes it more likely than not going, or than finding it" (
+  is_tidal: Bool,
+  pasts: Pasts,
+  start: Minutes,
+  minutes: Length,
+) {
+  stayed_home = sora_rates(is_tidal, pasts)
+  missed = sora_rates(is_tidal, pasts + [Past { start, minutes, has_sora: false }])
+  found = sora_rates(is_tidal, pasts + [Past { start, minutes, has_sora: true }])
+  for slot, rate in missed {
+    expect rate <= min(stayed_home[slot], found[slot]) * (1.0 + 1e-9)  // This allows for rounding.
+  }
+}
