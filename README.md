@@ -11,17 +11,17 @@ The itinerary has every drive, wait and visit, with the target birds at each sto
 species that hang on a single visit, and whatever was left out. Part of the example's, whose data is
 made up:
 
-    10:43-10:53    10 min  Drive to Sewage Works
-    10:53-12:00    67 min  Stop 6: Sewage Works
-                 +3.8 species, 29.3 so far
+    10:42-10:52    10 min  Drive to Sewage Works
+    10:52-12:00    68 min  Stop 6: Sewage Works
+                 +3.7 species, 31.1 so far
                  *Spotted Sandpiper 94%, *Bank Swallow 76%, *Ruddy Duck 76%,
-                 Least Sandpiper 64%, *Solitary Sandpiper 51%, Mallard 15%
+                 Least Sandpiper 63%, *Solitary Sandpiper 52%
     12:00-12:25    25 min  Drive to Gull Flats
-    12:25-14:23   118 min  Stop 7: Gull Flats
-                 +6.3 species, 35.6 so far, tide low
+    12:25-14:22   117 min  Stop 7: Gull Flats
+                 +6.3 species, 37.4 so far, tide low
                  Herring Gull 95%, *Black-bellied Plover 95%, *Dunlin 95%,
-                 *Willet 84%, *Snowy Egret 80%, *Short-billed Dowitcher 70%,
-                 *Red Knot 61%, Least Sandpiper 34%, Osprey 13%
+                 *Willet 85%, *Snowy Egret 81%, *Short-billed Dowitcher 69%,
+                 *Red Knot 62%, Least Sandpiper 36%, Osprey 12%
 
 - `--season DAYS` uses the checklists within that many days of the date, in any year (21 by default).
 - `--effort N` sets how long to search (10 by default). That takes under a second for 30 sites, and
@@ -51,8 +51,9 @@ written `2027-05-15`, and times `17:30` or `5:30 PM`, by the local clock.
 For each site and quarter hour, a checklist counts for more the closer it is in time from sunrise,
 and in tide. Night and day are kept apart. If 4 of 10 like checklists had a Sora, a visit of their
 length gets 4 chances in 10.5, so thin evidence is never a certainty. Twice as long doubles the odds,
-which takes 38% to 55%. Coming back to a site is like staying longer, while different sites are
-taken as independent. Weather isn't known, so a poor day will be poor everywhere at once.
+which takes 38% to 55%. A checklist that missed a bird never raises its chance. Coming back to a
+site is like staying longer, while different sites are taken as independent. Weather isn't known, so
+a poor day will be poor everywhere at once.
 
 ## What's proved, and what's tested
 

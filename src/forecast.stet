@@ -131,31 +131,34 @@ fn positions_of(numbers: Set<Size>, edit positions: Map<Size, Size>) -> List<Siz
   found
 }
 
-// The odds per minute are the checklists that had the species, over the minutes of those that
-// didn't. So if k of n like checklists of one length had it, such a visit has k chances in n +
-// doubt.
+// Each checklist that had the species adds to its odds per minute: one, over the minutes of those
+// that missed it and `doubt` of its own. So if k of n like checklists of one length had it, such a
+// visit has k chances in n + doubt, and a miss of any length can only lower the odds.
 fn estimate_odds_per_minute(
   evidence: [Evidence],
   species_count: Size,
   now: Conditions,
 ) -> List<F64> {
-  var hits = List.filled(species_count, 0.0), hit_minutes = List.filled(species_count, 0.0)
-  var all_weight = 0.0, all_minutes = 0.0
+  var rates = List.filled(species_count, 0.0)
   same_light_count = evidence.count(past => past.conditions.is_dark == now.is_dark)
-  if same_light_count == 0 { return hits }
+  if same_light_count == 0 { return rates }
+
+  // A miss gets no off-hour weight, or each new one would water down those before it.
+  var all_minutes = 0.0, hit_minutes = List.filled(species_count, 0.0)
+  for past in evidence {
+    minutes = now.likeness(past.conditions, 0.0) * past.minutes
+    all_minutes += minutes
+    for position in past.found { hit_minutes[position] += minutes }
+  }
 
   for past in evidence {
     weight = now.likeness(past.conditions, off_hour_evidence / F64(same_light_count))
-    all_weight += weight
-    all_minutes += weight * past.minutes
     for position in past.found {
-      hits[position] += weight
-      hit_minutes[position] += weight * past.minutes
+      rates[position] += weight / (all_minutes - hit_minutes[position] + doubt * past.minutes)
     }
   }
 
-  doubt_minutes = doubt * all_minutes / all_weight
-  List.filled_by(species_count, i => hits[i] / (all_minutes - hit_minutes[i] + doubt_minutes))
+  rates
 }
 
 fn Outlook.new(checklist_count: Size, take species: List<Size>, slots: [List<F64>]) -> Outlook {

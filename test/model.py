@@ -47,18 +47,18 @@ def odds_per_minute(almanac, usual_tide, evidence, time):
     for moment, minutes, birds in alike:
         apart = abs(after_sunrise - moment.after_sunrise)
         by_hour = bell(min(apart, abs(1440 - apart)), 240) if moment.is_dark else bell(apart, 75)
-        weight = max(by_hour, 0.15 / len(alike))
+        by_tide = 1
         if usual_tide:
             gap = abs(tide_at(almanac.turns[almanac.big_day], time) - moment.tide)
-            weight *= bell(min(gap, 1 - gap), 0.12)
-        weighed.append((weight, minutes, birds))
-    if not weighed:
-        return {}
+            by_tide = bell(min(gap, 1 - gap), 0.12)
+        weighed.append((by_hour, by_tide, minutes, birds))
 
-    mean_minutes = sum(weight * minutes for weight, minutes, _ in weighed) / sum(each[0] for each in weighed)
-    return {bird: sum(weight for weight, _, birds in weighed if bird in birds)
-            / (sum(weight * minutes for weight, minutes, birds in weighed if bird not in birds) + mean_minutes / 2)
-            for bird in set().union(*(birds for _, _, birds in weighed))}
+    def odds_of(bird):
+        missed_for = sum(by_hour * by_tide * minutes for by_hour, by_tide, minutes, birds in weighed if bird not in birds)
+        return sum(max(by_hour, 0.15 / len(alike)) * by_tide / (missed_for + minutes / 2)
+                   for by_hour, by_tide, minutes, birds in weighed if bird in birds)
+
+    return {bird: odds_of(bird) for bird in set().union(*(birds for _, _, birds in alike))}
 
 
 def odds_of_visit(almanac, usual_tide, checklists, start, end):
