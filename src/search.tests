@@ -122,3 +122,36 @@ test "the search's fast total is the one that's printed" (visits: List<(SiteNumb
   expect (scorer.expected_species(forecast, stops) - tallied_species(forecast, stops)).abs()
     <= 1e-5 * F64(stops.size)
 }
+
+// A county of sites that are ten minutes apart, where each has six birds that the others don't.
+// `kinds` is how many such sets there are, which repeat if there are more sites.
+data County { name: Text, size: Size, kinds: Size }
+
+// The total of the plan for these counties, if `drive` joins each one's first site to the next's.
+fn planned_total(counties: [County], drive: Int) -> F64 {
+  var site_rows = "", drive_rows = "", checklist_rows = ""
+  for i, county in counties {
+    if i > 0 {
+      drive_rows.add("{counties[i - 1].name}0,{county.name}0,{drive}\n")
+    }
+
+    for site in 0..county.size {
+      name = "{county.name}{site}"
+      site_rows.add("{name},sunrise-dusk\n")
+      if site > 0 { drive_rows.add("{county.name}0,{name},5\n") }
+      kind = Char(u8(97 + site % county.kinds))
+      birds = "abcdef".chars.map(letter => "{county.name} {kind}{letter}").join(";")
+      for time in ["08:00", "12:00", "16:00"] { checklist_rows.add(yearly(2, name, time, birds)) }
+    }
+  }
+
+  today = may_day(site_rows, drive_rows)
+  forecast = forecast_for(today, checklist_rows)
+  tallied_species(forecast, best_stops(today, forecast))
+}
+
+test "a few good sites aren't lost among many poor ones that are a long drive away" {
+  home = County { name: "home", size: 20, kinds: 2 }
+  coast = County { name: "coast", size: 3, kinds: 3 }
+  expect planned_total([home, coast], 830) >= 0.99 * planned_total([coast], 0)
+}
