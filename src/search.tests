@@ -155,3 +155,24 @@ test "a few good sites aren't lost among many poor ones that are a long drive aw
   coast = County { name: "coast", size: 3, kinds: 3 }
   expect planned_total([home, coast], 830) >= 0.99 * planned_total([coast], 0)
 }
+
+type Counties = List<(CountySize, CountySize)> where 2 <= it.size <= 4
+type CountySize = Int where 1 <= it <= 6
+type LongDrive = Int where 60 <= it <= clock.minutes_per_day
+
+test "joining counties by road never costs more than 2% of the best one's day" (
+  shapes: Counties,
+  drive: LongDrive,
+) {
+  set_time_limit(120s)
+
+  // The first county is the birder's home, so it has the most sites.
+  counties = List.filled_by(shapes.size, i => County {
+    name: ["home", "coast", "hills", "lakes"][i],
+    size: shapes[i].0 * if i == 0 { 4 } else { 1 },
+    kinds: shapes[i].1,
+  })
+
+  joined = planned_total(counties, drive)
+  for county in counties { expect joined >= 0.98 * planned_total([county], 0) }
+}
