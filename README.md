@@ -77,4 +77,5 @@ compared them with a real big day.
 
 A plan with no stops would satisfy the proofs, so finding a good route is only tested. The search
 may miss the very best one. On small cases it's tested against every route on a ten-minute grid. On
-large ones, searches of different effort end up within a percent or two of one another.
+large ones, searches of different effort end up within a percent or two of one another. Where up to
+four groups of sites are a long drive apart, it's tested to come within 2% of the best group alone.

@@ -1,6 +1,6 @@
 // The small random changes by which the search gets from one route to the next.
 import random { Rng }
-import ./clock { Span, minutes_per_day }
+import ./clock { Minutes, Span, minutes_per_day }
 import ./day { Day }
 import ./forecast { Forecast }
 import ./route { Stay, Stop, Wish, shortest_stay }
@@ -29,6 +29,30 @@ pub fn regions_of(today: Day, forecast: Forecast) -> List<Region> {
   }
 
   regions
+}
+
+// A route can drift by drives of up to this long, but a longer one costs too much of the day at
+// once.
+const nearby_minutes = 120
+
+// The parts of the region around `count` of its sites, each as far as can be from those before it.
+pub fn Region.districts(self, today: Day, count: Size) -> List<Region> {
+  var centers = List<Size>()
+  for _ in 0..count {
+    farthest = @offers.max_by(offer => {
+      centers.map(center => minutes_apart(today, center, offer.site)).min() else 0
+    })
+
+    centers.push((farthest else panic("a region has sites")).site)
+  }
+
+  centers.map(center => Region {
+    offers: @offers.filter(offer => minutes_apart(today, center, offer.site) <= nearby_minutes),
+  })
+}
+
+fn minutes_apart(today: Day, from: Size, to: Size) -> Minutes {
+  today.roads.minutes(from, to) else minutes_per_day
 }
 
 type Move = resize | split | insert | remove | replace | relocate | swap | reverse
@@ -106,8 +130,7 @@ fn Region.random_wish(self, today: Day, near: Size?, edit rng: Rng) -> Wish {
   if near is some(from) {
     for _ in 0..rng.below(@offers.size.isqrt() + 1) {
       rival = @offers[rng.below(@offers.size)]
-      if today.roads.minutes(from, rival.site) is some(minutes)
-          and minutes < (today.roads.minutes(from, offer.site) else minutes_per_day) {
+      if minutes_apart(today, from, rival.site) < minutes_apart(today, from, offer.site) {
         offer = rival
       }
     }

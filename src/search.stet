@@ -7,7 +7,7 @@ import ./forecast { Forecast }
 import ./moves { Region }
 import ./route { Stop, Wish }
 
-// Independent searches of each region, of which the best is kept.
+// Independent searches of each region, of which the best is kept. Each begins in its own district.
 const attempts = 8
 
 const rounds_per_site = 1000
@@ -25,21 +25,33 @@ data Candidate { wishes: List<Wish>, score: F64 }
 // The time that this takes is in proportion to `effort`.
 pub fn best_wishes(today: Day, forecast: Forecast, effort: Size) -> List<Wish> {
   regions = moves.regions_of(today, forecast)
-  candidates = parallel.filled_by(regions.size * attempts, i => {
+  districts = regions.flat_map(region => region.districts(today, attempts))
+  candidates = parallel.filled_by(districts.size, i => {
     region = regions[i / attempts]
-    anneal(today, forecast, region, effort * rounds_per_site * region.offers.size, u64(i))
+    rounds = effort * rounds_per_site * region.offers.size
+    anneal(today, forecast, districts[i], region, rounds, u64(i))
   })
 
   candidates.max_by(candidate => candidate.score)?.wishes else []
 }
 
-fn anneal(today: Day, forecast: Forecast, region: Region, rounds: Int, seed: u64) -> Candidate {
+// The first tenth of the rounds keep to the district, so that it's seen at its best before it's
+// left.
+fn anneal(
+  today: Day,
+  forecast: Forecast,
+  district: Region,
+  region: Region,
+  rounds: Int,
+  seed: u64,
+) -> Candidate {
   var rng = random.new(seed), scorer = Scorer(forecast)
   var stops = List<Stop>(), score = 0.0, best = Candidate { wishes: [], score: 0.0 }
   var temperature = first_temperature
   cooling = (last_temperature / first_temperature).pow(1.0 / F64(rounds))
-  for _ in 0..rounds {
-    wishes = region.vary(today, forecast, stops, edit rng)
+  for round in 0..rounds {
+    allowed = if round < rounds / 10 { district } else { region }
+    wishes = allowed.vary(today, forecast, stops, edit rng)
     new_stops = route.lay_out(today, wishes)
     new_score = scorer.expected_species(forecast, new_stops) - cost_of(new_stops)
     if new_score > best.score { best = Candidate { wishes, score: new_score } }
