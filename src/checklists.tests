@@ -66,3 +66,16 @@ test "a real name may hold an \"and\", or another bird's name" {
 test "a checklist from the big day itself counts" {
   expect history_of("{headings}Marsh,2027-05-15,00:10,30,Sora\n").checklists.size == 1
 }
+
+test "words after a remark aren't dropped" {
+  birds = each(
+    "Yellow-rumped Warbler; Yellow-rumped (Myrtle) Warbler",
+    "Northern (Yellow-shafted) Flicker; Northern (Baltimore) Oriole",
+    "Sora (2) Mallard (3)",
+    "Merlin (far off)?",
+  )
+  expect history_of("{headings}Marsh,2026-05-10,06:00,30,{birds}\n") fails sheet.Mistake {
+    line: 2,
+    ..,
+  }
+}
