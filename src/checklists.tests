@@ -79,3 +79,46 @@ test "words after a remark aren't dropped" {
     ..,
   }
 }
+
+table Bird | words: Str {
+  sora     | "Sora"
+  mallard  | "Mallard"
+  flicker  | "Northern Flicker"
+  oriole   | "Northern Oriole"
+  warbler  | "Black-and-white Warbler"
+}
+
+table Remark | words: Str {
+  no_remark  | ""
+  count      | "(2)"
+  subspecies | "(Yellow-shafted)"
+  several    | "(heard; then seen) (2)"
+}
+
+type WordNumber = Int where 0 <= it <= 2
+
+// The remark goes after this many words of the bird's name, or else at its end.
+data Sighting { bird: Bird, remark: Remark, after: WordNumber }
+type Sightings = List<Sighting> where it.size <= 3
+
+fn Sighting.written(self) -> Text {
+  var words = @bird.words.words().list()
+  words.insert(min(@after, words.size), @remark.words)
+  words.join(" ")
+}
+
+fn Sighting.follows_readme(self) -> Bool {
+  @remark == :no_remark or @after >= @bird.words.words().count()
+}
+
+test "however birds are written, just those birds are counted, or else the file is refused" (
+  sightings: Sightings,
+) {
+  cell = sightings.map(sighting => sighting.written()).join("; ")
+  history = history_of("{headings}Marsh,2026-05-10,06:00,30,{cell}\n") catch _ {
+    expect not sightings.all(sighting => sighting.follows_readme())
+    return
+  }
+
+  expect Set.of(history.species) == Set.of(sightings.map(sighting => "{sighting.bird.words}"))
+}
