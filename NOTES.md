@@ -40,6 +40,7 @@
   unlisted site, untimed, or marked by eBird as incomplete.
 - A species cell is refused if it has a comma, "&", "+", "|", a tab or a line break between words, or
   a parenthesis with no partner. Inside parentheses, those and ";" are just part of the remark.
+- It's also refused if a word or a "?" follows a remark, as in "Yellow-rumped (Myrtle) Warbler".
 - A name is refused if it's another listed species with a count or an "and", such as "Sora 2" or
   "Sora and Mallard".
 - Species' names ignore capitals, spaces, punctuation, invisible characters and anything from a "("

@@ -80,7 +80,7 @@ pub fn parse(text: Str, all_sites: [Site], season: Season) -> History {
 
       names = species.names_in(rows.cell(species_column)) else fail rows.bad_cell(
         species_column,
-        "names with ; between them, and any remarks in (parentheses)",
+        "names with ; between them, and any count or remark in (parentheses) after the whole name",
       )
 
       edit found = found_on.get_or_insert(outing, Set())

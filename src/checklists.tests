@@ -103,7 +103,7 @@ type Sightings = List<Sighting> where it.size <= 3
 
 fn Sighting.written(self) -> Text {
   var words = @bird.words.words().list()
-  words.insert(min(@after, words.size), @remark.words)
+  if @remark != :no_remark { words.insert(min(@after, words.size), @remark.words) }
   words.join(" ")
 }
 

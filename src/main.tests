@@ -143,7 +143,7 @@ test "two birds never come to more than two species, however they're listed" wit
     )
     expect plan_for("2027-05-15") == refusal(
       1,
-      "checklists.csv, line 3: species should be names with ; between them, and any remarks in (parentheses), not \"Sora, Mallard\"",
+      "checklists.csv, line 3: species should be names with ; between them, and any count or remark in (parentheses) after the whole name, not \"Sora, Mallard\"",
     )
 
     write_file("in/checklists.csv", listing + "Marsh,2026-05-11,06:00,30,Mallard, Sora\n")

@@ -21,21 +21,35 @@ pub fn names_in(cell: Str) -> List<Str>? {
 
   names.push(unicode.trim(cell[start..]))
   names.retain(name => not name.is_empty())
-  if depth > 0 or names.any(name => seems_like_a_list(name)) { none } else { names }
+  if depth == 0 and names.all(name => is_one_name(name)) { names } else { none }
 }
 
-fn seems_like_a_list(name: Str) -> Bool {
-  var depth = 0
-  for char in name.chars {
+// Words after a remark may be the rest of the name, as in "Yellow-rumped (Myrtle) Warbler", or
+// another bird, as in "Sora (2) Mallard (3)". There's no telling which.
+fn is_one_name(written: Str) -> Bool {
+  (name, _) = written.cut('(')
+  bare = without_remarks(written)
+  rest = bare[name.size..]
+  not bare.chars.any(char => is_list_mark(char))
+    and spelling_key(rest).is_empty()
+    and not rest.has('?')
+}
+
+fn is_list_mark(char: Char) -> Bool {
+  char is ',' | '&' | '+' | '|' | '\t' | '\n' | '\r' | '，' | '；' | '、'
+}
+
+fn without_remarks(written: Str) -> Text {
+  var bare = "", depth = 0
+  for char in written.chars {
     match char {
       '(' => depth += 1
       ')' => depth -= 1
-      ',' | '&' | '+' | '|' | '\t' | '\n' | '\r' | '，' | '；' | '、' if depth == 0 => return true
-      else => {}
+      else => if depth == 0 { bare.push_char(char) }
     }
   }
 
-  false
+  bare
 }
 
 // Gives each species a number, which is its position in `names`.
