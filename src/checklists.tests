@@ -122,3 +122,19 @@ test "however birds are written, just those birds are counted, or else the file 
 
   expect Set.of(history.species) == Set.of(sightings.map(sighting => "{sighting.bird.words}"))
 }
+
+test "a count or a remark outside parentheses doesn't make a new species, or lose one" {
+  birds = each(
+    "Sora 2; Sora 3",
+    "Sora; Sora:2",
+    "Sora; Sora-3",
+    "Sora; 2",
+    "Sora x 2",
+    "Sora; Sora - heard",
+    "Sora; Sora [heard]",
+  )
+  expect history_of("{headings}Marsh,2026-05-10,06:00,30,{birds}\n") fails sheet.Mistake {
+    line: 2,
+    ..,
+  }
+}
