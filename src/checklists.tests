@@ -88,11 +88,19 @@ table Bird | words: Str {
   warbler  | "Black-and-white Warbler"
 }
 
-table Remark | words: Str {
-  no_remark  | ""
-  count      | "(2)"
-  subspecies | "(Yellow-shafted)"
-  several    | "(heard; then seen) (2)"
+table Remark  | words: Str               | is_in_parentheses: Bool {
+  no_remark   | ""                       | true
+  count       | "(2)"                    | true
+  subspecies  | "(Yellow-shafted)"       | true
+  several     | "(heard; then seen) (2)" | true
+  bare_count  | "12"                     | false
+  times       | "x 3"                    | false
+  about       | "~40"                    | false
+  wide_count  | "（２）"                 | false
+  dashed      | "- heard -"              | false
+  long_dashed | "– pair –"               | false
+  labeled     | ": male:"                | false
+  bracketed   | "[heard]"                | false
 }
 
 type WordNumber = Int where 0 <= it <= 2
@@ -108,7 +116,7 @@ fn Sighting.written(self) -> Text {
 }
 
 fn Sighting.follows_readme(self) -> Bool {
-  @remark == :no_remark or @after >= @bird.words.words().count()
+  @remark == :no_remark or (@remark.is_in_parentheses and @after >= @bird.words.words().count())
 }
 
 test "however birds are written, just those birds are counted, or else the file is refused" (
