@@ -10,8 +10,8 @@
 - Is a tide ever a matter of safety or access? Here it only changes the chances. A causeway that
   floods has to be written into the site's hours.
 - Should names be checked against a list of real species? There's none here, so two different names
-  for one bird count as two: an old one and a new one, a plural, a typing slip, or "Sora 2" and
-  "Sora 3" where no list has a plain "Sora".
+  for one bird count as two: an old one and a new one, a plural, a typing slip, or "Sora" and
+  "Sora heard".
 
 ## Rules that must always hold
 1. A species adds at most one to my expected total, however many stops offer it.
@@ -41,8 +41,9 @@
 - A species cell is refused if it has a comma, "&", "+", "|", a tab or a line break between words, or
   a parenthesis with no partner. Inside parentheses, those and ";" are just part of the remark.
 - It's also refused if a word or a "?" follows a remark, as in "Yellow-rumped (Myrtle) Warbler".
-- A name is refused if it's another listed species with a count or an "and", such as "Sora 2" or
-  "Sora and Mallard".
+- A name is refused if it has a digit, or if ":", "=", a bracket or a spaced dash is between its
+  words, as in "Sora 2" and "Sora - heard".
+- A name is refused if it's another listed species with an "and", such as "Sora and Mallard".
 - Species' names ignore capitals, spaces, punctuation, invisible characters and anything from a "("
   on. Hybrids, domestic birds and names with "sp.", "/" or "?" don't count, and nor do "-", "none",
   "nothing", "nil" and "no birds".

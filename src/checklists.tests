@@ -48,8 +48,8 @@ test "a cell that can't be read is refused" {
 }
 
 test "a name that would count another species again is refused, whichever comes first" {
-  name = each("Sora 2", "2 sora", "Sora x2", "Sora: 12", "Sora and Mallard", "Mallard AND Sora")
-  mistake = "\"{name}\" would count Sora twice (put ; between species, and a count in parentheses)"
+  name = each("Sora and Mallard", "Mallard AND Sora")
+  mistake = "\"{name}\" would count Sora twice (put ; between species)"
   plain = "Marsh,2026-05-10,06:00,30,Jay; Sora\n"
   doubtful = "Marsh,2026-05-11,06:00,30,Jay; {name}\n"
   expect history_of(headings + plain + doubtful) fails sheet.Mistake { line: 3, message }
@@ -134,6 +134,10 @@ test "however birds are written, just those birds are counted, or else the file 
 test "a count or a remark outside parentheses doesn't make a new species, or lose one" {
   birds = each(
     "Sora 2; Sora 3",
+    "Sora; Sora 2",
+    "2 sora; Sora",
+    "Sora; Sora x2",
+    "Sora; Sora: 12",
     "Sora; Sora:2",
     "Sora; Sora-3",
     "Sora; 2",

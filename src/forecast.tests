@@ -1,4 +1,4 @@
-import ./helpers { forecast_for, may_day, span, yearly }
+import ./helpers { bird_name, forecast_for, may_day, span, yearly }
 
 // The chance of a bird on these visits to a site, in whole percent.
 fn percent(forecast: Forecast, bird: Str, visits: [Span], site: Size = 0) -> F64 {
@@ -56,13 +56,14 @@ test "a site offers just the birds on its own checklists" (
   var rows = ""
   for (is_at_a, start, minutes, bird) in sightings {
     rows.add(
-      "{if is_at_a { "a" } else { "b" }},2026-05-15,{clock.format(start)},{minutes},{bird}\n"
+      "{if is_at_a { "a" } else { "b" }},2026-05-15,{clock.format(start)},{minutes},{bird_name(bird)}\n"
     )
   }
 
   forecast = forecast_for(may_day("a,always,,high\nb,always\n"), rows)
   for site, outlook in forecast.outlooks {
-    seen = sightings.filter(each => each.0 == (site == 0) and each.2 > 0).map(each => "{each.3}")
+    seen =
+      sightings.filter(each => each.0 == (site == 0) and each.2 > 0).map(each => bird_name(each.3))
     expect Set.of(outlook.species.map(number => forecast.species[number])) == Set.of(seen)
     expect outlook.odds_per_minute.all(rate => 0.0 <= rate < F64.infinity())
   }

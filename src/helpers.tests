@@ -36,3 +36,8 @@ pub fn forecast_for(today: Day, checklist_rows: Str) -> Forecast {
 pub fn yearly(count: Size, site: Str, time: Str, birds: Str) -> Text {
   List.filled_by(count, ago => "{site},{2026 - ago}-05-15,{time},30,{birds}\n").join("")
 }
+
+// A different name for each number, since a bird's name can't have digits.
+pub fn bird_name(number: Size) -> Text {
+  "Bird " + "{number}".bytes.map(digit => "{Char(digit - '0' + 'a')}").join("")
+}

@@ -1,5 +1,5 @@
 import ./clock
-import ./helpers { forecast_for, may_day, span, yearly }
+import ./helpers { bird_name, forecast_for, may_day, span, yearly }
 import ./prospects
 import ./tally
 
@@ -86,7 +86,7 @@ test "in a small world, the plan is as good as the best of all routes on a grid"
     site_rows.add("{site},06:{rng.below(3)}0-07:{rng.between(1, 4)}0\n")
     for other in 0..site { drive_rows.add("{site},{other},{rng.between(1, 3)}0\n") }
     for count in 1..=4 {
-      birds = List.filled_by(3, _ => "{rng.below(12)}").join(";")
+      birds = List.filled_by(3, _ => bird_name(rng.below(12))).join(";")
       checklist_rows.add(yearly(count, "{site}", "0{rng.between(6, 8)}:00", birds))
     }
   }

@@ -1,9 +1,9 @@
 // Decides which names on a checklist are the same species, so that none is counted twice.
 import unicode
 
-// Splits a cell at each ";" that isn't inside a remark in parentheses. Returns none if anything
-// else seems to be between its names. A comma can't simply be taken for a ";", since "Warbler,
-// Yellow" and "Sora, heard only" are one bird each.
+// Splits a cell at each ";" that isn't inside a remark in parentheses. Returns none if any part
+// seems to be more than a name and its remarks. A comma can't simply be taken for a ";", since
+// "Warbler, Yellow" and "Sora, heard only" are one bird each.
 pub fn names_in(cell: Str) -> List<Str>? {
   var names = List<Str>(), start = 0, depth = 0
   for (at, char) in unicode.char_indices(cell) {
@@ -31,6 +31,7 @@ fn is_one_name(written: Str) -> Bool {
   bare = without_remarks(written)
   rest = bare[name.size..]
   not bare.chars.any(char => is_list_mark(char))
+    and not holds_count_or_remark(name)
     and spelling_key(rest).is_empty()
     and not rest.has('?')
 }
@@ -38,6 +39,23 @@ fn is_one_name(written: Str) -> Bool {
 fn is_list_mark(char: Char) -> Bool {
   char is ',' | '&' | '+' | '|' | '\t' | '\n' | '\r' | '，' | '；' | '、'
 }
+
+// No bird's name has a digit, a colon, a bracket or a dash beside a space.
+fn holds_count_or_remark(name: Str) -> Bool {
+  var previous: Char = ' '
+  for char in unicode.trim_where(name, char => is_ignored(char)).chars {
+    if unicode.is_digit(char) or char is ':' | '=' | '[' | ']' | '（' | '）' { return true }
+    if (is_dash(previous) and char.is_space()) or (previous.is_space() and is_dash(char)) {
+      return true
+    }
+
+    previous = char
+  }
+
+  false
+}
+
+fn is_dash(char: Char) -> Bool { char is '-' | '–' | '—' }
 
 fn without_remarks(written: Str) -> Text {
   var bare = "", depth = 0
@@ -81,21 +99,16 @@ pub fn Register.number_of(edit self, written: Str) -> Size? {
   @names.size - 1
 }
 
-// Finds another species that this name holds beside a count or an "and", as "Sora 2" and "Sora and
-// Mallard" hold Sora. Those words alone prove nothing, given the Black and white Warbler.
+// Finds another species that this name holds beside an "and", as "Sora and Mallard" holds Sora.
+// That word alone proves nothing, given the Black and white Warbler.
 pub fn Register.species_within(self, name: Str) -> Str? {
-  parts =
-    unicode.words(name).split_where(word => word.equals_no_case_ascii("and") or is_count(word))
+  parts = unicode.words(name).split_where(word => word.equals_no_case_ascii("and"))
   if parts.size < 2 { return none }
   for part in parts {
     if @numbers.get(spelling_key(part.join(" "))) is some(number) { return @names[number] }
   }
 
   none
-}
-
-fn is_count(word: Str) -> Bool {
-  spelling_key(word).trim_chars("x").parse_digits(10) is not none
 }
 
 // This follows eBird, which puts a subspecies in parentheses. "gull sp.", "Greater/Lesser Scaup",
@@ -123,12 +136,15 @@ fn has_word(name: Str, wanted: Str) -> Bool {
 pub fn spelling_key(name: Str) -> Text {
   var key = ""
   for char in unicode.name_key(name).chars {
-    is_ignored = char.is_space()
-      or unicode.is_punctuation_or_symbol(char)
-      or unicode.is_default_ignorable(char)
-      or char is 'ʼ' | 'ʻ'  // Unicode has these apostrophes as letters.
-    if not is_ignored { key.push_char(char) }
+    if not is_ignored(char) { key.push_char(char) }
   }
 
   key
+}
+
+fn is_ignored(char: Char) -> Bool {
+  char.is_space()
+    or unicode.is_punctuation_or_symbol(char)
+    or unicode.is_default_ignorable(char)
+    or char is 'ʼ' | 'ʻ'  // Unicode has these apostrophes as letters.
 }

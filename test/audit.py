@@ -27,6 +27,10 @@ def minutes_of(text):
     return int(text[:2]) * 60 + int(text[3:])
 
 
+def bird_name(number):
+    return "Bird " + str(number).translate(str.maketrans("0123456789", "abcdefghij"))
+
+
 def make_turns(rng):
     first = rng.randrange(2)
     return [(at, (first + i) % 2 / 2) for i, at in enumerate(range(rng.randint(0, 370), 1440, rng.randint(350, 390)))]
@@ -79,7 +83,7 @@ def make_county(folder, rng, site_count, checklist_count, species_count):
         date = f"{rng.randint(1990, 2026)}-05-{rng.randint(1, 31):02}"
         outing = f"{name},{date},{clock(start)},{length}"
         is_night = not sunrise - 45 < start < dusk
-        found = [f"Bird {bird}" for bird, chance in residents[name].items()
+        found = [bird_name(bird) for bird, chance in residents[name].items()
                  if (bird % 15 == 0) == is_night and rng.random() < 1 - (1 - chance) ** (length / 45)]
         sites[name].birds.update(found)
         sites[name].checklists[model.Outing(date, start, length)].update(found)
@@ -114,7 +118,7 @@ def audit(printed, sites, drives, dusk):
             tenths += int(gain.replace(".", ""))
             assert tenths == int(so_far.replace(".", "")), what
             offered |= sites[name].birds
-            for bird, percent in re.findall(r"(Bird \d+) >?(\d+)%", details):
+            for bird, percent in re.findall(r"(Bird [a-j]+) >?(\d+)%", details):
                 assert bird in sites[name].birds, (what, bird)
                 percents[bird].append(int(percent))
 
@@ -152,12 +156,12 @@ def audit_chances(printed, sites, almanac):
         for bird, chance in whole_day.items():
             margin = min(chance / 5 - skipping[bird], chance - 0.01)
             assert margin > -slack if bird in hanging else margin < slack, (name, bird)
-        assert set(re.findall(r"\*(Bird \d+)", details)) == set(hanging) & set(targets), name
+        assert set(re.findall(r"\*(Bird [a-j]+)", details)) == set(hanging) & set(targets), name
 
 
 def listed_birds(text, chances, slack):
     """Returns the birds in a printed list, which has to be best first, with these chances."""
-    listed = re.findall(r"(Bird \d+) (>99|\d+)%", text)
+    listed = re.findall(r"(Bird [a-j]+) (>99|\d+)%", text)
     for bird, percent in listed:
         assert abs(chances[bird] - int(percent.replace(">99", "100")) / 100) <= 0.005 + slack, (bird, percent)
         assert chances[bird] >= 0.01 - slack, bird
