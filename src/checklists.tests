@@ -150,3 +150,13 @@ test "a count or a remark outside parentheses doesn't make a new species, or los
     ..,
   }
 }
+
+test "a plural isn't another species" {
+  birds = each("Mallard; Mallards (4)", "Canada Geese; Canada Goose")
+  expect history_of("{headings}Marsh,2026-05-10,06:00,30,{birds}\n") fails sheet.Mistake {
+    line: 2,
+    ..,
+  }
+
+  expect history_of("{headings}Marsh,2026-05-10,06:00,30,gull spp.\n").species.is_empty()
+}
