@@ -80,12 +80,14 @@ test "words after a remark aren't dropped" {
   }
 }
 
-table Bird | words: Str {
-  sora     | "Sora"
-  mallard  | "Mallard"
-  flicker  | "Northern Flicker"
-  oriole   | "Northern Oriole"
-  warbler  | "Black-and-white Warbler"
+table Bird | one: Str                  | many: Str {
+  flicker  | "Northern Flicker"        | "Northern Flickers"
+  oriole   | "Northern Oriole"         | "Northern Orioles"
+  warbler  | "Black-and-white Warbler" | "Black-and-white Warblers"
+  ibis     | "Glossy Ibis"             | "Glossy Ibises"
+  veery    | "Veery"                   | "Veeries"
+  goose    | "Ross's Goose"            | "Ross's Geese"
+  titmouse | "Tufted Titmouse"         | "Tufted Titmice"
 }
 
 table Remark  | words: Str               | is_in_parentheses: Bool {
@@ -106,29 +108,35 @@ table Remark  | words: Str               | is_in_parentheses: Bool {
 type WordNumber = Int where 0 <= it <= 2
 
 // The remark goes after this many words of the bird's name, or else at its end.
-data Sighting { bird: Bird, remark: Remark, after: WordNumber }
+data Sighting { bird: Bird, is_plural: Bool, remark: Remark, after: WordNumber }
 type Sightings = List<Sighting> where it.size <= 3
 
+fn Sighting.name(self) -> Text {
+  if @is_plural { @bird.many } else { @bird.one }
+}
+
 fn Sighting.written(self) -> Text {
-  var words = @bird.words.words().list()
+  var words = @name().words().list()
   if @remark != :no_remark { words.insert(min(@after, words.size), @remark.words) }
   words.join(" ")
 }
 
 fn Sighting.follows_readme(self) -> Bool {
-  @remark == :no_remark or (@remark.is_in_parentheses and @after >= @bird.words.words().count())
+  @remark == :no_remark or (@remark.is_in_parentheses and @after >= @name().words().count())
 }
 
 test "however birds are written, just those birds are counted, or else the file is refused" (
   sightings: Sightings,
 ) {
   cell = sightings.map(sighting => sighting.written()).join("; ")
+  names = Set.of(sightings.map(sighting => sighting.name()))
+  has_one_name_each = names.size == Set.of(sightings.map(sighting => sighting.bird)).size
   history = history_of("{headings}Marsh,2026-05-10,06:00,30,{cell}\n") catch _ {
-    expect not sightings.all(sighting => sighting.follows_readme())
+    expect not (has_one_name_each and sightings.all(sighting => sighting.follows_readme()))
     return
   }
 
-  expect Set.of(history.species) == Set.of(sightings.map(sighting => "{sighting.bird.words}"))
+  expect Set.of(history.species) == names and has_one_name_each
 }
 
 test "a count or a remark outside parentheses doesn't make a new species, or lose one" {
@@ -159,4 +167,10 @@ test "a plural isn't another species" {
   }
 
   expect history_of("{headings}Marsh,2026-05-10,06:00,30,gull spp.\n").species.is_empty()
+}
+
+test "no bird counts twice for being written in the plural" {
+  bird = each(Bird.all)
+  cell = each("{bird.one}; {bird.many}", "{bird.many}; {bird.one}")
+  expect history_of("{headings}Marsh,2026-05-10,06:00,30,{cell}\n") fails sheet.Mistake { .. }
 }
