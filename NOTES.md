@@ -10,7 +10,7 @@
 - Is a tide ever a matter of safety or access? Here it only changes the chances. A causeway that
   floods has to be written into the site's hours.
 - Should names be checked against a list of real species? There's none here, so two different names
-  for one bird count as two: an old one and a new one, a plural, a typing slip, or "Sora" and
+  for one bird count as two: an old one and a new one, a typing slip, or "Sora" and
   "Sora heard".
 
 ## Rules that must always hold
@@ -43,9 +43,10 @@
 - It's also refused if a word or a "?" follows a remark, as in "Yellow-rumped (Myrtle) Warbler".
 - A name is refused if it has a digit, or if ":", "=", a bracket or a spaced dash is between its
   words, as in "Sora 2" and "Sora - heard".
-- A name is refused if it's another listed species with an "and", such as "Sora and Mallard".
+- A name is refused if it's the English plural of another listed species, or holds one with an
+  "and", such as "Soras" or "Sora and Mallard".
 - Species' names ignore capitals, spaces, punctuation, invisible characters and anything from a "("
-  on. Hybrids, domestic birds and names with "sp.", "/" or "?" don't count, and nor do "-", "none",
+  on. Hybrids, domestic birds and names with "sp.", "spp.", "/" or "?" don't count, and nor do "-", "none",
   "nothing", "nil" and "no birds".
 - Hours that run backwards, such as 22:00-02:00, are refused. With `sunrise` or `dusk` in them, they
   mean that the site doesn't open then.

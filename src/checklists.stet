@@ -100,7 +100,7 @@ pub fn parse(text: Str, all_sites: [Site], season: Season) -> History {
     if register.species_within(name) is some(other) {
       fail sheet.Mistake {
         line: first_lines[number],
-        message: "\"{name}\" would count {other} twice (put ; between species)",
+        message: "\"{name}\" would count {other} twice (give each species one name, and put ; between them)",
       }
     }
   }

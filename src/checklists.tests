@@ -49,7 +49,7 @@ test "a cell that can't be read is refused" {
 
 test "a name that would count another species again is refused, whichever comes first" {
   name = each("Sora and Mallard", "Mallard AND Sora")
-  mistake = "\"{name}\" would count Sora twice (put ; between species)"
+  mistake = "\"{name}\" would count Sora twice (give each species one name, and put ; between them)"
   plain = "Marsh,2026-05-10,06:00,30,Jay; Sora\n"
   doubtful = "Marsh,2026-05-11,06:00,30,Jay; {name}\n"
   expect history_of(headings + plain + doubtful) fails sheet.Mistake { line: 3, message }

@@ -99,16 +99,23 @@ pub fn Register.number_of(edit self, written: Str) -> Size? {
   @names.size - 1
 }
 
-// Finds another species that this name holds beside an "and", as "Sora and Mallard" holds Sora.
-// That word alone proves nothing, given the Black and white Warbler.
+// Finds another species that this name would count again: its singular, or one that it holds beside
+// an "and". That word alone proves nothing, given the Black and white Warbler.
 pub fn Register.species_within(self, name: Str) -> Str? {
+  var keys = possible_singulars(spelling_key(name))
   parts = unicode.words(name).split_where(word => word.equals_no_case_ascii("and"))
-  if parts.size < 2 { return none }
-  for part in parts {
-    if @numbers.get(spelling_key(part.join(" "))) is some(number) { return @names[number] }
+  if parts.size > 1 { keys.append(parts.map(part => spelling_key(part.join(" ")))) }
+  for key in keys {
+    if @numbers.get(key) is some(number) { return @names[number] }
   }
 
   none
+}
+
+// Most of these aren't words, as with "ibi" for "ibis", and so no checklist has them.
+fn possible_singulars(key: Str) -> List<Text> {
+  endings = [("s", ""), ("es", ""), ("ies", "y"), ("geese", "goose"), ("mice", "mouse")]
+  endings.filter_map(((plural, singular)) => key.strip_suffix(plural).map(stem => stem + singular))
 }
 
 // This follows eBird, which puts a subspecies in parentheses. "gull sp.", "Greater/Lesser Scaup",
@@ -117,7 +124,8 @@ fn countable_name(written: Str) -> Str? {
   (before, remark) = written.cut('(')
   name = unicode.trim(before)
   lower_remark = (remark else "").lower_ascii()
-  is_uncertain = name.has('/') or name.has('?') or has_word(name, "sp.") or has_word(name, "sp")
+  is_group = ["sp.", "sp", "spp.", "spp"].any(word => has_word(name, word))
+  is_uncertain = is_group or name.has('/') or name.has('?')
   is_hybrid = has_word(name, "x") or has_word(name, "×") or lower_remark.contains("hybrid")
   if is_uncertain or is_hybrid or lower_remark.contains("domestic") { return none }
 
