@@ -30,3 +30,7 @@ test "a mistake names its line" {
   expect read_minutes("minutes\n1,5\n") fails Mistake { line: 2, .. }
   expect read_minutes("minutes\n\"1\n") fails Mistake { line: 2, .. }
 }
+
+test "a cell under an empty heading isn't lost" {
+  expect read_minutes("minutes,,\n1,,\n1,5,\n") fails Mistake { line: 3, .. }
+}
