@@ -34,3 +34,19 @@ test "a mistake names its line" {
 test "a cell under an empty heading isn't lost" {
   expect read_minutes("minutes,,\n1,,\n1,5,\n") fails Mistake { line: 3, .. }
 }
+
+type Padding = Int where 0 <= it <= 3
+type ExtraCells = List<Bool> where it.size <= 4
+
+test "a row is refused just if it has something past the last heading, however it's padded" (
+  padding: Padding,
+  are_filled: ExtraCells,
+) {
+  extras = are_filled.map(is_filled => if is_filled { ",Jay" } else { ", " }).join("")
+  text = "minutes,note{each(",", ", ").repeat(padding)}\n5,windy{extras}\n"
+  if are_filled.has(true) {
+    expect read_minutes(text) fails Mistake { line: 2, .. }
+  } else {
+    expect read_minutes(text) == [5]
+  }
+}
