@@ -38,6 +38,7 @@
 - Checklist rows with the same site, date, time and minutes are one checklist.
 - Rows are skipped, and counted under "Left out", if they're after the big day, out of season, at an
   unlisted site, untimed, or marked by eBird as incomplete.
+- In any file, a row is refused if it has something to the right of the last heading.
 - A species cell is refused if it has a comma, "&", "+", "|", a tab or a line break between words, or
   a parenthesis with no partner. Inside parentheses, those and ";" are just part of the remark.
 - It's also refused if a word or a "?" follows a remark, as in "Yellow-rumped (Myrtle) Warbler".

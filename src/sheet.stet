@@ -15,7 +15,10 @@ pub fn Sheet.new(text: Str) -> Sheet {
   // This isn't a named reader, since eBird's export leaves the empty cells off the end of a row.
   var reader = csv.reader(text, ',')
   if not advance(edit reader) { fail Mistake { line: 1, message: "there are no headings" } }
-  headings = reader.row.map(heading => unicode.name_key(heading))
+
+  // A spreadsheet pads the headings with empty cells, out to its widest row.
+  var headings = reader.row.map(heading => unicode.name_key(heading))
+  while headings.last() is some(last) and last.is_empty() { _ = headings.pop() }
   heading_line = reader.line
   Sheet { reader, headings, heading_line }
 }
