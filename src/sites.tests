@@ -58,3 +58,7 @@ test "a bad cell is refused" {
   row = each(",always,,", "Spit,,,", "Spit,always,terns,", "Spit,always,,ebb")
   expect parse(headings + row, winter) fails sheet.Mistake { line: 2, .. }
 }
+
+test "an afternoon opening with no PM doesn't open the site at night" {
+  expect hours_of(each("8:00-12:00; 1:00-5:00", "sunrise-12:00; 1:00-dusk")) is none
+}
