@@ -62,3 +62,32 @@ test "a bad cell is refused" {
 test "an afternoon opening with no PM doesn't open the site at night" {
   expect hours_of(each("8:00-12:00; 1:00-5:00", "sunrise-12:00; 1:00-dusk")) is none
 }
+
+type Style = all_day_clock | am_and_pm | pm_at_the_end | bare
+
+// A bare 10:00 or 11:00 at night can't be told from the morning's by the 24-hour clock.
+type Opening = Int where 60 <= it < 22 * 60
+type Closing = Int where 60 < it < clock.minutes_per_day
+
+fn written(time: Minutes, style: Style, is_end: Bool) -> Text {
+  if style == :all_day_clock { return clock.format(time) }
+  bare = "{(time / 60 + 11) % 12 + 1}:{(time % 60).zero_pad(2)}"
+  is_marked = style == :am_and_pm or (style == :pm_at_the_end and is_end)
+  if not is_marked { bare } else if time < 720 { "{bare} AM" } else { "{bare} PM" }
+}
+
+test "however its hours are written, a site is never open when it's really shut" (
+  opens: Opening,
+  closes: Closing?,
+) {
+  style = each(Style.all)
+  if closes is some(time) and time <= opens { return }
+  end = closes else winter.dusk
+  text =
+    "{written(opens, style, false)}-{closes.map(time => written(time, style, true)) else "dusk"}"
+  hours = hours_of(text)
+  expect (hours else []).all(((first, last)) => opens <= first and last <= end)
+  if style is :all_day_clock | :am_and_pm and opens < end {
+    expect hours == [(Int(opens), Int(end))]
+  }
+}

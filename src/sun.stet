@@ -3,7 +3,9 @@ import time { Date }
 import ./clock { Minutes }
 import ./sheet { Sheet }
 
-pub data Sun { sunrise: Minutes, dusk: Minutes } where sunrise < dusk
+const noon = 720
+
+pub data Sun { sunrise: Minutes, dusk: Minutes } where sunrise < dusk and noon <= dusk
 
 pub type SunTable { by_date: Map<Date, Sun> }
 
