@@ -51,7 +51,8 @@
   "nothing", "nil" and "no birds".
 - Hours that run backwards, such as 22:00-02:00, are refused. With `sunrise` or `dusk` in them, they
   mean that the site doesn't open then.
-- Hours such as 1:00-5:00 PM, which could begin in the morning or the afternoon, are refused.
+- Hours that could begin in the morning or the afternoon are refused, such as 1:00-5:00 PM, 1:00-5:00
+  and 6:00-dusk. So is a dusk before noon. Any other time with no AM or PM is by the 24-hour clock.
 - A drive may pass a site outside its hours, but not one that's closed all day.
 - A listed drive keeps its time even if a chain of others is quicker. One of 0 minutes has no line.
 - If no stop is worth making, the itinerary is one long wait, and the exit code is 0.

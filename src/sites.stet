@@ -47,7 +47,7 @@ pub fn parse(text: Str, today: Sun) -> List<Site> {
     if not keys.add(key_of(name)) { fail rows.mistake("\"{name}\" is listed twice") }
     hours = parse_hours(rows.cell(hours_column), today) else fail rows.bad_cell(
       hours_column,
-      "always, closed, or times within one day such as 00:00-02:00; sunrise-17:00; 19:00-dusk",
+      "always, closed, or times within one day such as 00:00-02:00; sunrise-17:00; 19:00-dusk (for 6:00, write 06:00 or 6:00 PM)",
     )
     closure = nesting.parse(rows.cell(nesting_column))
       else fail rows.bad_cell(nesting_column, "empty, no, yes, or dates such as Apr 1 to Aug 31")
@@ -72,13 +72,7 @@ fn parse_hours(text: Str, today: Sun) -> List<Span>? {
     (opens, some(closes)) = range.cut('-') else return none
     start = try parse_bound(opens.trim(), today)
     end = try parse_bound(closes.trim(), today)
-
-    // 1:00-5:00 PM may well mean the afternoon, and read as written it would open the site at dawn.
-    if closes.trim().ends_with("pm")
-        and clock.parse("{opens.trim()} pm") is some(later)
-        and start < later < end {
-      return none
-    }
+    if may_open_after_noon(opens.trim(), closes.trim()) { return none }
 
     if start < end {
       hours.push(Span { start, end })
@@ -89,6 +83,17 @@ fn parse_hours(text: Str, today: Sun) -> List<Span>? {
   }
 
   without_overlaps(hours)
+}
+
+// 1:00-5:00 PM, 1:00-5:00 and 1:00-dusk may well mean the afternoon, and read as written they would
+// open the site at night. With no AM or PM, it takes two digits to show a 24-hour clock.
+fn may_open_after_noon(opens: Str, closes: Str) -> Bool {
+  later = clock.parse("{opens} pm") else return false
+  if clock.parse(opens) == later { return false }
+  if closes.ends_with("pm") { return clock.parse(closes) is some(end) and later < end }
+
+  has_one_digit = opens.find(':') == 1
+  has_one_digit and (closes == "dusk" or (clock.parse("{closes} pm") is some(end) and later < end))
 }
 
 spec fn is_open_at(hours: [Span], minute: Int) -> Bool {

@@ -36,6 +36,8 @@ test "an opening time that could be morning or afternoon is refused" {
   expect hours_of(each("1:00-5:00 PM", "6:00-7:00; 04:30 - 8:00pm")) is none
   expect hours_of(each("9:00-5:00 PM", "9:00 AM-5:00 PM")) == [(540, 1020)]
   expect hours_of(each("13:00-5:00 PM", "1:00 PM-5:00 PM")) == [(780, 1020)]
+  expect hours_of("9:00-17:00") == [(540, 1020)]
+  expect hours_of("8:00-12:00") == [(480, 720)]
   expect hours_of("12:00-5:00 PM") == [(720, 1020)]
   expect hours_of("1:00 AM-5:00 PM") == [(60, 1020)]
 }

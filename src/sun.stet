@@ -18,6 +18,10 @@ pub fn parse(text: Str) -> SunTable {
     date = rows.date(date_column)
     sunrise = rows.time(sunrise_column)
     dusk = rows.time(dusk_column)
+    if dusk < noon {
+      fail rows.bad_cell(dusk_column, "after noon, such as 20:30 or 8:30 PM")
+    }
+
     if dusk <= sunrise { fail rows.mistake("dusk has to be after sunrise") }
     if by_date.has(date) { fail rows.mistake("{date} is listed twice") }
     by_date[date] = Sun { sunrise, dusk }

@@ -20,6 +20,7 @@ test "the calendar is a circle, and leap years don't shift it" {
 test "contradictions are refused" {
   expect parse(two_days + "2027-05-15,05:46,20:35\n") fails sheet.Mistake { line: 4, .. }
   expect parse(two_days + "2027-05-16,07:00,6:30\n") fails sheet.Mistake { line: 4, .. }
+  expect parse(two_days + "2027-05-16,19:00,18:30\n") fails sheet.Mistake { line: 4, .. }
 }
 
 test "a dusk with no PM isn't taken for the morning" {
