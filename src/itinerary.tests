@@ -48,3 +48,16 @@ test "prints each minute of the day, the targets, and the birds that hang on a v
 
     """
 }
+
+// What's said of the tide for a visit, on a day with highs at 07:35 and 20:00.
+fn tide_said(watch: clock.Span) -> Text {
+  today = may_day("Flats,always,,low\n")
+  forecast = forecast_for(today, "")
+  turns = ["01:20,low", "07:35,high", "13:45,low", "20:00,high"]
+  tide_table = tides.parse("date,time,tide\n" + turns.map(turn => "2027-05-15,{turn}\n").join(""))
+  plan = Plan(today, forecast, 1)
+  Itinerary { today, tide_table, forecast, plan }.tide_at(Stop { site: 0, drive: 0, watch })
+    else panic("the flats are tidal")
+}
+
+expect tide_said(helpers.span("07:30", "20:00")) == "tide high to low to high"
