@@ -61,3 +61,9 @@ fn tide_said(watch: clock.Span) -> Text {
 }
 
 expect tide_said(helpers.span("07:30", "20:00")) == "tide high to low to high"
+
+test "a visit's tide names each high and low that falls within it, in order" (watch: clock.Span) {
+  turns = [(80, "low"), (455, "high"), (825, "low"), (1200, "high")]
+  within = turns.filter(turn => watch.start <= turn.0 <= watch.end).map(turn => turn.1)
+  expect tide_said(watch).contains(within.join(" to "))
+}
