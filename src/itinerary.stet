@@ -88,11 +88,19 @@ fn Itinerary.tenths_after(self, stop_count: Size) -> Int {
   in_tenths(total)
 }
 
+// The tide at each end of the visit, and each high and low between them.
 fn Itinerary.tide_at(self, stop: Stop) -> Text? {
   if @today.sites[stop.site].usual_tide is none { return none }
-  first = tides.nearest_stage(try @tide_table.phase(@today.date, stop.watch.start))
-  last = tides.nearest_stage(try @tide_table.phase(@today.date, stop.watch.end))
-  if first == last { "tide {first.name}" } else { "tide {first.name} to {last.name}" }
+  var stages = List<tides.Stage>()
+  for time in stop.watch.start..=stop.watch.end {
+    stage = tides.nearest_stage(try @tide_table.phase(@today.date, time))
+    if stage is :low | :high or time == stop.watch.start or time == stop.watch.end {
+      stages.push(stage)
+    }
+  }
+
+  stages.dedup()
+  "tide {stages.map(stage => stage.name).join(" to ")}"
 }
 
 fn Itinerary.write_minutes(self, edit page: Page) {
