@@ -93,3 +93,10 @@ test "however its hours are written, a site is never open when it's really shut"
     expect hours == [(Int(opens), Int(end))]
   }
 }
+
+test "a curly apostrophe doesn't reopen a closed site" {
+  expect parse(
+    headings + "Tern's Spit,always,yes\nTern’s Spit,always\n",
+    winter,
+  ) fails sheet.Mistake { line: 3, .. }
+}
