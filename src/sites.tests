@@ -100,3 +100,12 @@ test "a curly apostrophe doesn't reopen a closed site" {
     winter,
   ) fails sheet.Mistake { line: 3, .. }
 }
+
+test "names that look the same are one site, and names that don't are two" {
+  apostrophe = each("'", "’", "‘", "ʼ")
+  space = each(" ", "  ", "\u{a0}", "\t", " \u{200b}", " \u{200b} ")
+  dash = each("-", "‐", "‑", "–", "—")
+  key = key_of("Tern{apostrophe}s{space}Po{each("", "\u{ad}")}nd{space}1{dash}2")
+  expect key == key_of("Tern's Pond 1-2")
+  expect ["Tern's Pond 12", "Tern's Pond 1.2", "Tern's Pond 1-3"].all(other => key != key_of(other))
+}
