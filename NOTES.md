@@ -49,6 +49,8 @@
 - Species' names ignore capitals, spaces, punctuation, invisible characters and anything from a "("
   on. Hybrids, domestic birds and names with "sp.", "spp.", "/" or "?" don't count, and nor do "-", "none",
   "nothing", "nil" and "no birds".
+- Sites' names ignore capitals, extra spaces, invisible characters and the style of an apostrophe or
+  a dash.
 - Hours that run backwards, such as 22:00-02:00, are refused. With `sunrise` or `dusk` in them, they
   mean that the site doesn't open then.
 - Hours that could begin in the morning or the afternoon are refused, such as 1:00-5:00 PM, 1:00-5:00

@@ -16,7 +16,19 @@ pub data Site {
 // How the other files refer to a site.
 pub type Key = distinct Text
 
-pub fn key_of(name: Str) -> Key { Key(unicode.name_key(name)) }
+// Names that look the same have one key. Punctuation still counts, as Pond 1-2 isn't Pond 12.
+pub fn key_of(name: Str) -> Key {
+  var plain = ""
+  for char in unicode.name_key(name).chars {
+    match char {
+      '‘' | '’' | 'ʼ' => plain.add("'")
+      '‐' | '‑' | '–' | '—' => plain.add("-")
+      else => if not unicode.is_default_ignorable(char) { plain.push_char(char) }
+    }
+  }
+
+  Key(unicode.words(plain).join(" "))
+}
 
 pub fn Site.key(self) -> Key { key_of(@name) }
 
