@@ -10,8 +10,17 @@
 - Is a tide ever a matter of safety or access? Here it only changes the chances. A causeway that
   floods has to be written into the site's hours.
 - Should names be checked against a list of real species? There's none here, so two different names
-  for one bird count as two: an old one and a new one, a typing slip, or "Sora" and
-  "Sora heard".
+  for one bird count as two: an old one and a new one, a typing slip, or "Sora" and "Sora heard".
+- Should one lucky sighting count for less? The odds keep growing with the stay, so a Ruff on a
+  site's only checklist, of five minutes, gets 99% from a whole day there. The alternative is a cap
+  by the number of checklists, which would lower the totals and shorten the stays.
+- Should a list that's mostly in the dark be a night list? Any daylight makes it a day list, so an
+  owl from 02:00-05:00 is sought all day and not at night, if first light is 04:55. The alternative
+  promises that list's dawn chorus at midnight. Splitting such a checklist in two avoids both.
+- Should remarks be understood? "Sora (?)" and "Merlin (0)" count as found, and "Mallard (with 2
+  domestic ducks)" is left out as domestic. The alternative is to refuse such remarks.
+- Should every time need two digits, or an AM or PM? Spreadsheets drop the 0 from 05:30, so a
+  checklist's 5:30 is taken as the morning. So is a closing time, which makes sunrise-8:00 end early.
 
 ## Rules that must always hold
 1. A species adds at most one to my expected total, however many stops offer it.
@@ -34,11 +43,13 @@
   it is a day list.
 - At an hour that no checklist is near, a site's birds get a small chance, if the light is the same.
 - A past date that isn't in sun.csv uses the closest day of the year that is.
-- One tide table serves every site.
+- One tide table serves every site. A tidal stop shows the tide at each end, and each high and low
+  between them.
 - Checklist rows with the same site, date, time and minutes are one checklist.
 - Rows are skipped, and counted under "Left out", if they're after the big day, out of season, at an
   unlisted site, untimed, or marked by eBird as incomplete.
-- In any file, a row is refused if it has something to the right of the last heading.
+- In any file, a row is refused if it has something to the right of the last heading. But if a
+  column follows `species`, an unquoted "Sora, Mallard" puts the Mallard there, and it's lost.
 - A species cell is refused if it has a comma, "&", "+", "|", a tab or a line break between words, or
   a parenthesis with no partner. Inside parentheses, those and ";" are just part of the remark.
 - It's also refused if a word or a "?" follows a remark, as in "Yellow-rumped (Myrtle) Warbler".
@@ -46,8 +57,8 @@
   words, as in "Sora 2" and "Sora - heard".
 - A name is refused if it's the English plural of another listed species, or holds one with an
   "and", such as "Soras" or "Sora and Mallard".
-- Species' names ignore capitals, spaces, punctuation, invisible characters and anything from a "("
-  on. Hybrids, domestic birds and names with "sp.", "spp.", "/" or "?" don't count, and nor do "-", "none",
+- Species' names ignore capitals, spaces, punctuation, invisible characters and remarks. Hybrids,
+  domestic birds and names with "sp.", "spp.", "/" or "?" don't count, and nor do "-", "none",
   "nothing", "nil" and "no birds".
 - Sites' names ignore capitals, extra spaces, invisible characters and the style of an apostrophe or
   a dash.

@@ -24,8 +24,8 @@ made up:
                  *Red Knot 62%, Least Sandpiper 36%, Osprey 12%
 
 - `--season DAYS` uses the checklists within that many days of the date, in any year (21 by default).
-- `--effort N` sets how long to search (10 by default). That takes under a second for 30 sites, and
-  about 6 seconds for 150. The same files always give the same plan.
+- `--effort N` sets how long to search (10 by default). That takes a second or two for 30 sites, and
+  5 to 20 seconds for 150. The same files always give the same plan.
 
 It exits with 1 for a mistake in a file, 2 for a wrong option or a file that it can't read, and 3 if
 the output was lost.
@@ -50,10 +50,11 @@ written `2027-05-15`, and times `17:30` or `5:30 PM`, by the local clock.
 
 For each site and quarter hour, a checklist counts for more the closer it is in time from sunrise,
 and in tide. Night and day are kept apart. If 4 of 10 like checklists had a Sora, a visit of their
-length gets 4 chances in 10.5, so thin evidence is never a certainty. Twice as long doubles the odds,
-which takes 38% to 55%. A checklist that missed a bird never raises its chance. Coming back to a
-site is like staying longer, while different sites are taken as independent. Weather isn't known, so
-a poor day will be poor everywhere at once.
+length gets 4 chances in 10.5. Twice as long doubles the odds, which takes 38% to 55%. So a stay
+that's much longer than a site's few checklists gets chances that may be too hopeful. A checklist
+that missed a bird never raises its chance. Coming back to a site is like staying longer, while
+different sites are taken as independent. Weather isn't known, so a poor day will be poor everywhere
+at once.
 
 ## What's proved, and what's tested
 
@@ -66,7 +67,7 @@ printed. They cover every run that finishes. That a run doesn't crash or hang is
 | Each stop adds its own chance times the part that earlier stops missed. That chance comes from the estimates for its site, over the minutes of that visit and of any earlier ones there. | The estimates themselves are only tested. |
 | No bird is counted at a stop, made its target or said to hang on it, unless one of your checklists has it at that site. | Which rows make up a checklist is only tested, and so is which of those birds get named. |
 | Every visit lies within one of its site's opening periods, lasts at least 5 minutes and ends by dusk. Joining periods that overlap adds no minute and loses none. | Reading the hours is only tested. |
-| No stop is at a site whose nesting closure is in force, including its first and last days, and no drive passes through one. Every other site that opens that day is given to the planner. | Reading the closure's dates is only tested. A drive that you list between two open sites is trusted, since the program has no map. |
+| No stop is at a site whose nesting closure is in force, including its first and last days, and no drive passes through one. Every other site that opens that day is given to the planner. | Reading the closure's dates, and what makes two sites' names match, are only tested. A drive that you list between two open sites is trusted, since the program has no map. |
 | Each drive takes the time that you listed for it, or else for the way back. If you listed neither, it takes the sum of your times through the sites that it passes, and no other chain through the day's open sites is quicker. | Reading drives.csv is only tested. |
 | The drives, waits and visits run from midnight to dusk with no gap or overlap. Every visit is among them, and so is every drive that takes any time. A wait takes no minute from either. | Printing them, and the totals under them, is only tested. |
 
