@@ -177,3 +177,138 @@ test "a wrong command line or a missing file exits with 2" with scenarios {
     expect run_command("--help").stdout.contains("usage")
   })
 }
+
+// Plans 15 May 2027 from these rows of each file. Sunrise is at 05:40, and dusk at 20:35.
+fn plan_from(
+  site_rows: Str,
+  checklist_rows: Str,
+  drive_rows: Str = "",
+  sun_rows: Str = "",
+) -> CommandResult {
+  write_file("day/sites.csv", "site,hours,nesting,tide\n{site_rows}")
+  write_file("day/checklists.csv", "site,date,time,minutes,species\n{checklist_rows}")
+  write_file("day/drives.csv", "from,to,minutes\n{drive_rows}")
+  write_file("day/sun.csv", "date,sunrise,dusk\n{sun_rows}2027-05-15,05:40,20:35\n")
+  run_command("day --date 2027-05-15")
+}
+
+fn success(stdout: Str) -> CommandResult { CommandResult { exit_code: 0, stdout } }
+
+test "an owl from a list that runs into first light isn't sought by day" with scenarios {
+  with_tool(() => {
+    planned = plan_from(
+      "Marsh,always\nWoods,always\n",
+      "Marsh,2026-05-15,04:15,45,Barred Owl\nWoods,2025-05-15,06:00,60,Ovenbird; Wood Thrush\n",
+      drive_rows: "Marsh,Woods,10\n",
+    )
+    expect planned == success("""
+      Big day: Saturday 15 May 2027
+      Sunrise 05:40, dusk 20:35
+      Expected: 2.5 species, judging by 2 checklists
+
+      Each bird has the chance that this stop is where you first find it.
+      A * marks one that hangs on that visit.
+
+      00:00-04:15   255 min  Wait
+      04:15-05:00    45 min  Stop 1: Marsh
+                   +0.7 species, 0.7 so far
+                   *Barred Owl 67%
+      05:00-05:10    10 min  Drive to Woods
+      05:10-20:35   925 min  Stop 2: Woods
+                   +1.8 species, 2.5 so far
+                   *Ovenbird 90%, *Wood Thrush 90%
+
+      Minutes: 970 watching + 10 driving + 255 waiting = 1235, midnight to dusk
+
+      Species that hang on a single visit, with their chance for the whole day
+        Stop 1: Marsh, 04:15-05:00
+          Barred Owl 67%
+        Stop 2: Woods, 05:10-20:35
+          Ovenbird 90%, Wood Thrush 90%
+
+      """)
+  })
+}
+
+test "a bird from a list that begins just before dusk is sought only then" with scenarios {
+  with_tool(() => {
+    planned = plan_from("Marsh,always\n", "Marsh,2026-05-15,20:00,90,Eastern Whip-poor-will\n")
+    expect planned == success("""
+      Big day: Saturday 15 May 2027
+      Sunrise 05:40, dusk 20:35
+      Expected: 0.4 species, judging by 1 checklist
+
+      Each bird has the chance that this stop is where you first find it.
+      A * marks one that hangs on that visit.
+
+      00:00-20:00  1200 min  Wait
+      20:00-20:35    35 min  Stop 1: Marsh
+                   +0.4 species, 0.4 so far
+                   *Eastern Whip-poor-will 44%
+
+      Minutes: 35 watching + 0 driving + 1200 waiting = 1235, midnight to dusk
+
+      Species that hang on a single visit, with their chance for the whole day
+        Stop 1: Marsh, 20:00-20:35
+          Eastern Whip-poor-will 44%
+
+      """)
+  })
+}
+
+test "twilight lists are lined up by their own sunrises, and their misses count" with scenarios {
+  with_tool(() => {
+    planned = plan_from(
+      "Marsh,always\n",
+      "Marsh,2026-05-01,04:30,45,Sora\nMarsh,2025-05-15,04:15,45,\n",
+      sun_rows: "2026-05-01,05:55,20:20\n",
+    )
+    expect planned == success("""
+      Big day: Saturday 15 May 2027
+      Sunrise 05:40, dusk 20:35
+      Expected: 0.4 species, judging by 2 checklists
+
+      Each bird has the chance that this stop is where you first find it.
+      A * marks one that hangs on that visit.
+
+      00:00-04:15   255 min  Wait
+      04:15-05:00    45 min  Stop 1: Marsh
+                   +0.4 species, 0.4 so far
+                   *Sora 40%
+      05:00-20:35   935 min  Wait
+
+      Minutes: 45 watching + 0 driving + 1190 waiting = 1235, midnight to dusk
+
+      Species that hang on a single visit, with their chance for the whole day
+        Stop 1: Marsh, 04:15-05:00
+          Sora 40%
+
+      """)
+  })
+}
+
+test "a list that's exactly half dark is a day list" with scenarios {
+  with_tool(() => {
+    planned = plan_from("Marsh,always\n", "Marsh,2026-05-15,04:25,60,Marsh Wren\n")
+    expect planned == success("""
+      Big day: Saturday 15 May 2027
+      Sunrise 05:40, dusk 20:35
+      Expected: 0.9 species, judging by 1 checklist
+
+      Each bird has the chance that this stop is where you first find it.
+      A * marks one that hangs on that visit.
+
+      00:00-05:00   300 min  Wait
+      05:00-20:35   935 min  Stop 1: Marsh
+                   +0.9 species, 0.9 so far
+                   *Marsh Wren 87%
+
+      Minutes: 935 watching + 0 driving + 300 waiting = 1235, midnight to dusk
+
+      Species that hang on a single visit, with their chance for the whole day
+        Stop 1: Marsh, 05:00-20:35
+          Marsh Wren 87%
+
+      """)
+  })
+}
