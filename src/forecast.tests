@@ -1,4 +1,5 @@
 import ./helpers { bird_name, forecast_for, may_day, span, yearly }
+import ./sun { Sun }
 
 // The chance of a bird on these visits to a site, in whole percent.
 fn percent(forecast: Forecast, bird: Str, visits: [Span], site: Size = 0) -> F64 {
@@ -81,7 +82,11 @@ data Past { start: Minutes, minutes: Length, has_sora: Bool }
 type Pasts = List<Past> where it.size <= 8
 
 // The Sora's odds per minute in each slot, given these checklists, each from a different year.
-fn sora_rates(is_tidal: Bool, pasts: [Past]) -> List<F64> {
+fn sora_rates(
+  is_tidal: Bool,
+  pasts: [Past],
+  past_sun: Sun = Sun { sunrise: 360, dusk: 1200 },
+) -> List<F64> {
   var rows = ""
   for ago, past in pasts {
     birds = if past.has_sora { "Sora" } else { "" }
@@ -89,7 +94,8 @@ fn sora_rates(is_tidal: Bool, pasts: [Past]) -> List<F64> {
   }
 
   today = may_day(if is_tidal { "marsh,always,,low\n" } else { "marsh,always\n" })
-  rates = forecast_for(today, rows).outlooks[0].odds_per_minute
+  sun_row = "2026-05-15,{clock.format(past_sun.sunrise)},{clock.format(past_sun.dusk)}\n"
+  rates = forecast_for(today, rows, sun_row).outlooks[0].odds_per_minute
   if rates.is_empty() { List.filled(slot_count, 0.0) } else { rates }
 }
 
@@ -105,4 +111,85 @@ test "missing a bird never makes it more likely than not going, or than finding 
   for slot, rate in missed {
     expect rate <= min(stayed_home[slot], found[slot]) * (1.0 + 1e-9)  // This allows for rounding.
   }
+}
+
+type Sunrise = Int where 0 <= it < 720
+type Dusk = Int where 720 <= it <= clock.minutes_per_day
+type Stretch = Int where 0 <= it <= 720
+
+// An outing from `before` minutes ahead of its own day's dusk or first light, until `after` it.
+data Straddle { sunrise: Sunrise, dusk: Dusk, is_at_dusk: Bool, before: Stretch, after: Stretch }
+  where before + after > 0
+
+fn Straddle.sun(self) -> Sun { Sun { sunrise: @sunrise, dusk: @dusk } }
+
+fn Straddle.past(self, has_sora: Bool) -> Past {
+  edge = if @is_at_dusk { @dusk } else { @sunrise - 45 }
+  Past { start: (edge - @before).floor_mod(1440), minutes: @before + @after, has_sora }
+}
+
+fn Straddle.each_minute(self) -> List<Int> {
+  List.filled_by(@before + @after, i => @past(true).start + i)
+}
+
+fn Straddle.dark_minutes(self) -> Int {
+  @each_minute()
+    .count(minute => [0, 1440, 2880].all(day => not (@sunrise - 45 <= minute - day < @dusk)))
+}
+
+fn Straddle.is_twilight(self) -> Bool {
+  (@before + @after) / 2 < @dark_minutes() < @before + @after
+}
+
+// The big day's quarter hours that it covered. Sunrise is at 06:00 then.
+fn Straddle.quarters(self) -> Set<Int> {
+  Set.of(@each_minute().map(minute => (minute - @sunrise + 360).floor_mod(1440) / 15))
+}
+
+test "a list offers its birds by night, by day, or at twilight just when it was made" (
+  outing: Straddle,
+) {
+  rates = sora_rates(false, [outing.past(true)], outing.sun())
+  minutes = outing.before + outing.after
+  (dark, is_twilight, covered) = (outing.dark_minutes(), outing.is_twilight(), outing.quarters())
+  for quarter in 0..96 {
+    if is_twilight {
+      expect rates[quarter] == if covered.has(quarter) { 2.0 / F64(minutes) } else { 0.0 }
+    } else {
+      is_night = quarter * 15 < helpers.at("05:15")
+      expect (rates[quarter] > 0.0) == (is_night == (dark == minutes))
+    }
+  }
+}
+
+test "a twilight list changes nothing outside its quarter hours, and its miss only lowers a chance" (
+  is_tidal: Bool,
+  pasts: Pasts,
+  outing: Straddle,
+) {
+  if not outing.is_twilight() { return }
+  stayed_home = sora_rates(is_tidal, pasts, outing.sun())
+  missed = sora_rates(is_tidal, pasts + [outing.past(false)], outing.sun())
+  found = sora_rates(is_tidal, pasts + [outing.past(true)], outing.sun())
+  covered = outing.quarters()
+  for quarter in 0..96 {
+    if covered.has(quarter) {
+      expect missed[quarter] < found[quarter]
+      expect missed[quarter] < stayed_home[quarter] or missed[quarter] == 0.0
+    } else {
+      expect missed[quarter] == stayed_home[quarter] and found[quarter] == stayed_home[quarter]
+    }
+  }
+}
+
+test "a twilight list goes round past midnight, and the tide weighs it" {
+  late = marsh("marsh,2026-05-15,19:50,280,Owl\n")
+  expect percent(late, "Owl", [span("00:00", "00:30")]) == 18.0  // 30 minutes in 30 + 280 / 2
+  expect percent(late, "Owl", [span("00:30", "19:45")]) == 0.0
+
+  // The big day's tide is a sixth of a cycle past high water then, so the list counts for 0.38.
+  owl = "marsh,2026-05-15,04:35,45,Owl\n"
+  visit = [span("04:30", "05:15")]
+  expect percent(marsh(owl), "Owl", visit) == 67.0
+  expect percent(forecast_for(may_day("marsh,always,,high\n"), owl), "Owl", visit) == 43.0
 }

@@ -22,12 +22,13 @@ pub fn may_day(site_rows: Str, drive_rows: Str = "") -> Day {
   Day(date("2027-05-15"), today, all_sites, drives)
 }
 
-// The forecast from these rows of checklists.csv. Low tide is at 09:00, and high tide at 15:00.
-pub fn forecast_for(today: Day, checklist_rows: Str) -> Forecast {
+// The forecast from these rows of checklists.csv, and any more of sun.csv.
+// Low tide is at 09:00, and high tide at 15:00.
+pub fn forecast_for(today: Day, checklist_rows: Str, sun_rows: Str = "") -> Forecast {
   season = checklists.Season { big_day: today.date, days: 21 }
   history =
     checklists.parse("site,date,time,minutes,species\n{checklist_rows}", today.sites, season)
-  suns = sun.parse("date,sunrise,dusk\n2027-05-15,06:00,20:00\n")
+  suns = sun.parse("date,sunrise,dusk\n2027-05-15,06:00,20:00\n{sun_rows}")
   tide_table = tides.parse("date,time,tide\n2027-05-15,09:00,low\n2027-05-15,15:00,high\n")
   Forecast(today, history, suns, tide_table)
 }

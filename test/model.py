@@ -6,7 +6,7 @@ import math
 # By date, `suns` has sunrise and dusk, and `turns` has each tide's time and phase.
 Almanac = collections.namedtuple("Almanac", "big_day suns turns")
 Outing = collections.namedtuple("Outing", "date start minutes")
-Moment = collections.namedtuple("Moment", "is_dark after_sunrise tide")
+Moment = collections.namedtuple("Moment", "is_dark after_sunrise tide twilight_quarters")
 PHASES = {"low": 0, "rising": 0.25, "high": 0.5, "falling": 0.75}
 
 
@@ -29,11 +29,14 @@ def tide_at(turns, time):
 
 def past_moment(almanac, usual_tide, outing):
     sunrise, dusk = sun_on(almanac, outing.date)
-    has_daylight = any(sunrise - 45 <= minute % 1440 < dusk
-                       for minute in range(outing.start, outing.start + outing.minutes))
+    minutes = range(outing.start, outing.start + outing.minutes)
+    daylight = sum(sunrise - 45 <= minute % 1440 < dusk for minute in minutes)
+    quarters = None
+    if 0 < daylight < outing.minutes / 2:
+        quarters = {(minute - sunrise + almanac.suns[almanac.big_day][0]) % 1440 // 15 for minute in minutes}
     middle, turns = outing.start + outing.minutes // 2, almanac.turns.get(outing.date)
     tide = None if not usual_tide else tide_at(turns, middle) if turns else PHASES[usual_tide]
-    return Moment(not has_daylight, middle - sunrise, tide)
+    return Moment(daylight == 0, middle - sunrise, tide, quarters)
 
 
 def bell(distance, spread):
@@ -42,11 +45,19 @@ def bell(distance, spread):
 
 def odds_per_minute(almanac, usual_tide, evidence, time):
     after_sunrise = time - almanac.suns[almanac.big_day][0]
-    alike = [each for each in evidence if each[0].is_dark == (after_sunrise < -45)]
+
+    def counts_now(moment):
+        if moment.twilight_quarters:
+            return time // 15 in moment.twilight_quarters
+        return moment.is_dark == (after_sunrise < -45)
+
+    alike = [each for each in evidence if counts_now(each[0])]
     weighed = []
     for moment, minutes, birds in alike:
         apart = abs(after_sunrise - moment.after_sunrise)
         by_hour = bell(min(apart, abs(1440 - apart)), 240) if moment.is_dark else bell(apart, 75)
+        if moment.twilight_quarters:
+            by_hour = 1
         by_tide = 1
         if usual_tide:
             gap = abs(tide_at(almanac.turns[almanac.big_day], time) - moment.tide)
