@@ -14,9 +14,6 @@
 - Should one lucky sighting count for less? The odds keep growing with the stay, so a Ruff on a
   site's only checklist, of five minutes, gets 99% from a whole day there. The alternative is a cap
   by the number of checklists, which would lower the totals and shorten the stays.
-- Should a list that's mostly in the dark be a night list? Any daylight makes it a day list, so an
-  owl from 02:00-05:00 is sought all day and not at night, if first light is 04:55. The alternative
-  promises that list's dawn chorus at midnight. Splitting such a checklist in two avoids both.
 - Should remarks be understood? "Sora (?)" and "Merlin (0)" count as found, and "Mallard (with 2
   domestic ducks)" is left out as domestic. The alternative is to refuse such remarks.
 - Should every time need two digits, or an AM or PM? Spreadsheets drop the 0 from 05:30, so a
@@ -30,6 +27,9 @@
 5. The printed minutes fill the day from midnight to dusk exactly, and each drive gets the time that
    I said it takes, or else the sum of my times along a chain of drives.
 6. I'm never promised a bird at a site where none of my checklists has it.
+7. A list that was mostly in the dark, but not wholly, never gives me a chance of a bird outside the
+   quarter hours that it covered.
+8. A checklist that missed a bird never raises its chance.
 
 ## Other rules
 - A visit lasts at least 5 minutes. A site can be visited more than once, and an unbroken stay is one
@@ -39,9 +39,9 @@
   up to three.
 - A species hangs on a visit if skipping it would lose over four fifths of that species' chance.
   Those under 1% for the day aren't named.
-- Night ends 45 minutes before sunrise, to the nearest quarter hour. A checklist with any daylight in
-  it is a day list.
+- On the big day, night ends 45 minutes before sunrise, to the nearest quarter hour.
 - At an hour that no checklist is near, a site's birds get a small chance, if the light is the same.
+  It's shared among the lists that count then, which include a twilight list in its quarter hours.
 - A past date that isn't in sun.csv uses the closest day of the year that is.
 - One tide table serves every site. A tidal stop shows the tide at each end, and each high and low
   between them.

@@ -56,6 +56,14 @@ that missed a bird never raises its chance. Coming back to a site is like stayin
 different sites are taken as independent. Weather isn't known, so a poor day will be poor everywhere
 at once.
 
+Daylight runs from 45 minutes before sunrise until dusk, on a list's own date. A list that has some,
+but more than half of its minutes in the dark, is a twilight list. It's lined up with the big day by
+time from sunrise, going round past midnight. In each quarter hour that it overlaps, its finds and
+misses count in full, though the tide still weighs them. In any other it counts for nothing. So only
+a list that's wholly in the dark speaks for the whole night. One that's half daylight or more is a
+day list, and even its owls are sought by day. To avoid both limits, split a list at first light or
+at dusk.
+
 ## What's proved, and what's tested
 
 The proofs begin once the files' cells have been read, and end at the finished plan, before it's
@@ -64,8 +72,9 @@ printed. They cover every run that finishes. That a run doesn't crash or hang is
 | Proved | Where the proof stops |
 |-|-|
 | A species adds at most one to the expected total, and no two species have names that match. | Splitting a cell into names, and what makes two names match, are only tested. Two different names for one bird count as two. |
-| Each stop adds its own chance times the part that earlier stops missed. That chance comes from the estimates for its site, over the minutes of that visit and of any earlier ones there. | The estimates themselves are only tested. |
+| Each stop adds its own chance times the part that earlier stops missed. That chance comes from the estimates for its site, over the minutes of that visit and of any earlier ones there. | The estimates' values are only tested. |
 | No bird is counted at a stop, made its target or said to hang on it, unless one of your checklists has it at that site. | Which rows make up a checklist is only tested, and so is which of those birds get named. |
+| When a quarter hour's odds are estimated, a twilight list's birds get none from it unless it overlaps that quarter hour. | Which lists are twilight lists, lining them up by sunrise, and adding up the quarter hours of a visit are only tested. So is the rule that a miss never raises a chance. |
 | Every visit lies within one of its site's opening periods, lasts at least 5 minutes and ends by dusk. Joining periods that overlap adds no minute and loses none. | Reading the hours is only tested. |
 | No stop is at a site whose nesting closure is in force, including its first and last days, and no drive passes through one. Every other site that opens that day is given to the planner. | Reading the closure's dates, and what makes two sites' names match, are only tested. A drive that you list between two open sites is trusted, since the program has no map. |
 | Each drive takes the time that you listed for it, or else for the way back. If you listed neither, it takes the sum of your times through the sites that it passes, and no other chain through the day's open sites is quicker. | Reading drives.csv is only tested. |

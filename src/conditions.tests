@@ -13,11 +13,19 @@ test "a checklist's hour is measured from its own sunrise" {
 }
 
 test "only a checklist that's all in the dark is a night list" {
-  expect past("2026-05-15", "04:15", 60).is_dark
-  expect past("2026-05-15", "23:30", 120).is_dark
-  expect not past("2026-05-15", "02:16", 180).is_dark
-  expect not past("2026-05-15", "19:59", 120).is_dark
-  expect not past("2026-05-15", "23:00", 480).is_dark
+  expect past("2026-05-15", "04:15", 60).light == :night
+  expect past("2026-05-15", "23:30", 120).light == :night
+  expect past("2026-05-15", "02:16", 180).light == :twilight
+  expect past("2026-05-15", "19:59", 120).light == :twilight
+  expect past("2026-05-15", "23:00", 480).light == :twilight
+}
+
+test "a checklist is at twilight if over half of it is in the dark, by its own day's sun" {
+  expect past("2026-05-15", "04:45", 59).light == :twilight
+  expect past("2026-05-15", "04:45", 60).light == :day
+  expect past("2026-05-15", "19:30", 60).light == :day
+  expect past("2026-05-15", "19:30", 61).light == :twilight
+  expect past("2026-04-25", "19:30", 61).light == :night
 }
 
 test "a past tide is looked up, or else taken to be the usual one" {

@@ -39,7 +39,7 @@ pub type Outlook {
   }
 
 // A checklist, with its species as positions in the outlook's `species`.
-data Evidence { conditions: Conditions, minutes: F64, found: List<Size> }
+data Evidence { conditions: Conditions, found: List<Size> }
 
 // One of the birder's checklists from this site has the species.
 pub spec fn is_on_record(history: History, site: Key, species: Size) -> Bool {
@@ -106,14 +106,12 @@ fn outlook_for(
 
     evidence.push(Evidence {
       conditions: conditions.during(checklist.outing, site, suns, tide_table),
-      minutes: F64(checklist.outing.minutes),
       found: positions_of(checklist.found, edit positions),
     })
   }
 
   slots = List.filled_by(slot_count, slot => {
-    middle = min(slot * slot_minutes + slot_minutes / 2, clock.minutes_per_day)
-    now = conditions.at(site, middle, today.sun, tide_table.phase(today.date, middle))
+    now = conditions.at(site, slot * slot_minutes, slot_minutes, today, tide_table)
     estimate_odds_per_minute(evidence, positions.size, now)
   })
 
@@ -139,22 +137,30 @@ fn estimate_odds_per_minute(
   species_count: Size,
   now: Conditions,
 ) -> List<F64> {
+  // A species has no odds unless it's on a checklist that speaks for this time.
+  claim every position, rate in result {
+    rate == 0.0
+      or any past in evidence { past.conditions.speaks_for(now) and past.found.has(position) }
+  }
+
   var rates = List.filled(species_count, 0.0)
-  same_light_count = evidence.count(past => past.conditions.is_dark == now.is_dark)
-  if same_light_count == 0 { return rates }
+  relevant_count = evidence.count(past => past.conditions.speaks_for(now))
+  if relevant_count == 0 { return rates }
 
   // A miss gets no off-hour weight, or each new one would water down those before it.
   var all_minutes = 0.0, hit_minutes = List.filled(species_count, 0.0)
   for past in evidence {
-    minutes = now.likeness(past.conditions, 0.0) * past.minutes
+    minutes = now.likeness(past.conditions, 0.0) * F64(past.conditions.minutes)
     all_minutes += minutes
     for position in past.found { hit_minutes[position] += minutes }
   }
 
   for past in evidence {
-    weight = now.likeness(past.conditions, off_hour_evidence / F64(same_light_count))
+    if not past.conditions.speaks_for(now) { continue }
+    weight = now.likeness(past.conditions, off_hour_evidence / F64(relevant_count))
+    doubted_minutes = doubt * F64(past.conditions.minutes)
     for position in past.found {
-      rates[position] += weight / (all_minutes - hit_minutes[position] + doubt * past.minutes)
+      rates[position] += weight / (all_minutes - hit_minutes[position] + doubted_minutes)
     }
   }
 
