@@ -312,3 +312,14 @@ test "a list that's exactly half dark is a day list" with scenarios {
       """)
   })
 }
+
+test "a park that's open until 8:00 isn't taken to shut at breakfast" with scenarios {
+  with_tool(() => {
+    hours = each("sunrise-8:00", "sunrise-5:00")
+    planned = plan_from("Marsh,{hours}\n", "Marsh,2026-05-15,18:00,30,Sora\n")
+    expect planned == refusal(
+      1,
+      "sites.csv, line 2: hours should be always, closed, or times within one day such as 00:00-02:00; sunrise-17:00; 19:00-dusk (for 6:00, write 06:00 or 6:00 PM), not \"{hours}\"",
+    )
+  })
+}
