@@ -109,3 +109,30 @@ test "names that look the same are one site, and names that don't are two" {
   expect key == key_of("Tern's Pond 1-2")
   expect ["Tern's Pond 12", "Tern's Pond 1.2", "Tern's Pond 1-3"].all(other => key != key_of(other))
 }
+
+test "however its hours are written, a site is never shut when it's really open" (
+  opens: Opening?,
+  closes: Closing,
+) {
+  style = each(Style.all)
+  start = opens else winter.sunrise
+
+  // A bare time from 10:00 to 12:59 has two digits, and so is by the 24-hour clock.
+  if closes <= start or (style == :bare and closes >= 22 * 60) { return }
+  text =
+    "{opens.map(time => written(time, style, false)) else "sunrise"}-{written(closes, style, true)}"
+  hours = hours_of(text) else {
+    expect style is :pm_at_the_end | :bare
+    return
+  }
+
+  expect hours.any(((first, last)) => first <= start and closes <= last)
+}
+
+test "a closing time needs two digits for its hour, or else an AM or PM" {
+  opens = each("00:00", "0:30", "12:30 AM", "sunrise", "dusk", "21:00-22:00; sunrise ")
+  hour = each(1..=9)
+  expect hours_of("{opens}-{each("", " ")}{hour}:00") is none
+  expect hours_of("sunrise-{each("0{hour}:00", "{hour + 12}:00", "{hour}:00 AM", "{hour}:00pm")}")
+    is not none
+}
