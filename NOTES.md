@@ -17,7 +17,7 @@
 - Should remarks be understood? "Sora (?)" and "Merlin (0)" count as found, and "Mallard (with 2
   domestic ducks)" is left out as domestic. The alternative is to refuse such remarks.
 - Should every time need two digits, or an AM or PM? Spreadsheets drop the 0 from 05:30, so a
-  checklist's 5:30 is taken as the morning. So is a closing time, which makes sunrise-8:00 end early.
+  checklist's 5:30 is taken as the morning.
 
 ## Rules that must always hold
 1. A species adds at most one to my expected total, however many stops offer it.
@@ -64,8 +64,9 @@
   a dash.
 - Hours that run backwards, such as 22:00-02:00, are refused. With `sunrise` or `dusk` in them, they
   mean that the site doesn't open then.
-- Hours that could begin in the morning or the afternoon are refused, such as 1:00-5:00 PM, 1:00-5:00
-  and 6:00-dusk. So is a dusk before noon. Any other time with no AM or PM is by the 24-hour clock.
+- Hours that could begin in the morning or the afternoon are refused, such as 1:00-5:00 PM,
+  6:00-10:00 and 6:00-dusk. So is a dusk before noon. Any time with no AM or PM that isn't refused is
+  by the 24-hour clock.
 - A drive may pass a site outside its hours, but not one that's closed all day.
 - A listed drive keeps its time even if a chain of others is quicker. One of 0 minutes has no line.
 - If no stop is worth making, the itinerary is one long wait, and the exit code is 0.

@@ -84,12 +84,14 @@ fn parse_hours(text: Str, today: Sun) -> List<Span>? {
     (opens, some(closes)) = range.cut('-') else return none
     start = try parse_bound(opens.trim(), today)
     end = try parse_bound(closes.trim(), today)
-    if may_open_after_noon(opens.trim(), closes.trim()) { return none }
+    if may_open_after_noon(opens.trim(), closes.trim()) or has_bare_hour(closes.trim()) {
+      return none
+    }
 
     if start < end {
       hours.push(Span { start, end })
     } else if clock.parse(opens.trim()) is not none and clock.parse(closes.trim()) is not none {
-      // 9:00-5:00 probably isn't overnight. But 18:00-dusk is simply no time at all in winter.
+      // 09:00-05:00 probably isn't overnight. But 18:00-dusk is simply no time at all in winter.
       return none
     }
   }
@@ -97,15 +99,18 @@ fn parse_hours(text: Str, today: Sun) -> List<Span>? {
   without_overlaps(hours)
 }
 
-// 1:00-5:00 PM, 1:00-5:00 and 1:00-dusk may well mean the afternoon, and read as written they would
-// open the site at night. With no AM or PM, it takes two digits to show a 24-hour clock.
+// With no AM or PM, it takes two digits to show a 24-hour clock, so 8:00 may be the evening.
+fn has_bare_hour(time: Str) -> Bool { time.find(':') == 1 and not time.ends_with("m") }
+
+// 1:00-5:00 PM, 1:00-10:00 and 1:00-dusk may well mean the afternoon, and read as written they
+// would open the site at night.
 fn may_open_after_noon(opens: Str, closes: Str) -> Bool {
   later = clock.parse("{opens} pm") else return false
   if clock.parse(opens) == later { return false }
   if closes.ends_with("pm") { return clock.parse(closes) is some(end) and later < end }
 
-  has_one_digit = opens.find(':') == 1
-  has_one_digit and (closes == "dusk" or (clock.parse("{closes} pm") is some(end) and later < end))
+  has_bare_hour(opens)
+    and (closes == "dusk" or (clock.parse("{closes} pm") is some(end) and later < end))
 }
 
 spec fn is_open_at(hours: [Span], minute: Int) -> Bool {

@@ -20,7 +20,7 @@ test "reads every column" {
 test "hours can follow the sun, and can have gaps" {
   expect hours_of("Always") == [(0, 1440)]
   expect hours_of("sunrise-dusk") == [(440, 1035)]
-  expect hours_of("2:00 pm - 4:00 pm; 0:00-2:00") == [(0, 120), (840, 960)]
+  expect hours_of("2:00 pm - 4:00 pm; 0:00-02:00") == [(0, 120), (840, 960)]
   expect hours_of("06:00-08:00; 18:00-dusk") == [(360, 480)]
 }
 
@@ -30,10 +30,12 @@ test "hours that touch or overlap are joined" {
 
 test "doubtful hours are refused" {
   expect hours_of(each("", "9:00-5:00", "9:00-9:00", "9-17", "9:00", "sunrise-sunset")) is none
+  expect hours_of(each("09:00-05:00", "09:00-09:00", "0:00-2:00")) is none
 }
 
 test "an opening time that could be morning or afternoon is refused" {
   expect hours_of(each("1:00-5:00 PM", "6:00-7:00; 04:30 - 8:00pm")) is none
+  expect hours_of(each("04:30 - 8:00pm", "6:00-10:00")) is none
   expect hours_of(each("9:00-5:00 PM", "9:00 AM-5:00 PM")) == [(540, 1020)]
   expect hours_of(each("13:00-5:00 PM", "1:00 PM-5:00 PM")) == [(780, 1020)]
   expect hours_of("9:00-17:00") == [(540, 1020)]
