@@ -174,3 +174,16 @@ test "no bird counts twice for being written in the plural" {
   cell = each("{bird.one}; {bird.many}", "{bird.many}; {bird.one}")
   expect history_of("{headings}Marsh,2026-05-10,06:00,30,{cell}\n") fails sheet.Mistake { .. }
 }
+
+test "a bird whose count is 0 in eBird's export wasn't found" {
+  history = history_of("""
+    Common Name,Count,Location,Date,Time,Duration (Min)
+    Merlin,0,Marsh,2026-05-10,06:15 PM,45
+    Sora,X,Marsh,2026-05-11,06:15 PM,45
+    Mallard,10,Marsh,2026-05-11,06:15 PM,45
+    Osprey,,Marsh,2026-05-11,06:15 PM,45
+    """)
+  expect history.species == ["Sora", "Mallard", "Osprey"]
+  expect history.checklists.map(checklist => checklist.found.keys()) == [[], [0, 1, 2]]
+  expect history.uncounted_names.keys() == ["Merlin (0)"]
+}

@@ -323,3 +323,37 @@ test "a park that's open until 8:00 isn't taken to shut at breakfast" with scena
     )
   })
 }
+
+test "a bird with a ? or a count of 0 isn't promised, and is named as left out" with scenarios {
+  with_tool(() => {
+    planned = plan_from(
+      "Marsh,sunrise-8:00 PM\n",
+      "Marsh,2026-05-15,18:00,30,Sora (?); Merlin (0); Mallard (10); Osprey (0 seen 1 heard)\n",
+    )
+    expect planned == success("""
+      Big day: Saturday 15 May 2027
+      Sunrise 05:40, dusk 20:35
+      Expected: 1.9 species, judging by 1 checklist
+
+      Each bird has the chance that this stop is where you first find it.
+      A * marks one that hangs on that visit.
+
+      00:00-05:40   340 min  Wait
+      05:40-20:00   860 min  Stop 1: Marsh
+                   +1.9 species, 1.9 so far
+                   *Mallard 95%, *Osprey 95%
+      20:00-20:35    35 min  Wait
+
+      Minutes: 860 watching + 0 driving + 375 waiting = 1235, midnight to dusk
+
+      Species that hang on a single visit, with their chance for the whole day
+        Stop 1: Marsh, 05:40-20:00
+          Mallard 95%, Osprey 95%
+
+      Left out
+        Not counted as species:
+          Sora (?), Merlin (0)
+
+      """)
+  })
+}
