@@ -187,3 +187,44 @@ test "a bird whose count is 0 in eBird's export wasn't found" {
   expect history.checklists.map(checklist => checklist.found.keys()) == [[], [0, 1, 2]]
   expect history.uncounted_names.keys() == ["Merlin (0)"]
 }
+
+table Aside      | words: Str                       | is_found: Bool {
+  one            | "(1)"                            | true
+  ten            | "(10)"                           | true
+  heard          | " (0 seen 1 heard)"              | true
+  by_sex         | " (males (0), females (2))"      | true
+  blank          | " ()"                            | true
+  query          | " (?)"                           | false
+  queried_count  | "(2?)"                           | false
+  queried_within | " (heard; far off (or a frog?))" | false
+  zero           | " (0)"                           | false
+  spaced_zero    | "(  0 )"                         | false
+  pasted_zero    | " (\u{a0}0\u{200b})"             | false
+}
+
+type Asides = List<Aside> where it.size <= 3
+data Entry { bird: Bird, asides: Asides }
+type Entries = List<Entry> where it.size <= 4
+type Lists = List<Entries> where it.size <= 3
+
+fn Entry.written(self) -> Text { @bird.one + @asides.map(aside => aside.words).join("") }
+
+fn Entry.is_found(self) -> Bool { @asides.all(aside => aside.is_found) }
+
+test "a list has just the birds that were found, and the other entries are named" (lists: Lists) {
+  var text: Text = headings
+  for ago, entries in lists {
+    cell = entries.map(entry => entry.written()).join("; ")
+    text.add("Marsh,{2026 - ago}-05-10,06:00,30,\"{cell}\"\n")
+  }
+
+  history = history_of(text)
+  expect history.checklists.size == lists.size
+  for i, entries in lists {
+    expect Set.of(history.checklists[i].found.map(number => history.species[number]))
+      == Set.of(entries.filter(entry => entry.is_found()).map(entry => copy entry.bird.one))
+  }
+
+  unfound = lists.flat_map(entries => entries.filter(entry => not entry.is_found()))
+  expect history.uncounted_names == Set.of(unfound.map(entry => entry.written()))
+}
