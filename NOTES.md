@@ -14,8 +14,8 @@
 - Should one lucky sighting count for less? The odds keep growing with the stay, so a Ruff on a
   site's only checklist, of five minutes, gets 99% from a whole day there. The alternative is a cap
   by the number of checklists, which would lower the totals and shorten the stays.
-- Should remarks be understood? "Sora (?)" and "Merlin (0)" count as found, and "Mallard (with 2
-  domestic ducks)" is left out as domestic. The alternative is to refuse such remarks.
+- Does "a count of 0" include a 0 in the Count column of eBird's export? The ticket's examples are all
+  remarks, and that column used to be ignored. We take it as "(0)", so that rule 9 holds there too.
 - Should every time need two digits, or an AM or PM? Spreadsheets drop the 0 from 05:30, so a
   checklist's 5:30 is taken as the morning.
 
@@ -30,6 +30,7 @@
 7. A list that was mostly in the dark, but not wholly, never gives me a chance of a bird outside the
    quarter hours that it covered.
 8. A checklist that missed a bird never raises its chance.
+9. I'm never promised a bird at a site where my checklists have it only with a "?" or a count of 0.
 
 ## Other rules
 - A visit lasts at least 5 minutes. A site can be visited more than once, and an unbroken stay is one
@@ -60,6 +61,7 @@
 - Species' names ignore capitals, spaces, punctuation, invisible characters and remarks. Hybrids,
   domestic birds and names with "sp.", "spp.", "/" or "?" don't count, and nor do "-", "none",
   "nothing", "nil" and "no birds".
+- "Not counted as species" and "Not in sites.csv" each name the first eight, and count the rest.
 - Sites' names ignore capitals, extra spaces, invisible characters and the style of an apostrophe or
   a dash.
 - Hours that run backwards, such as 22:00-02:00, are refused. With `sunrise` or `dusk` in them, they

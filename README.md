@@ -41,10 +41,15 @@ written `2027-05-15`, and times `17:30` or `5:30 PM`, by the local clock.
 | | `hours` | `always`, `closed`, or times such as `00:00-02:00; sunrise-17:00; 19:00-dusk`. A closing time such as `8:00` is refused, so write `08:00`, `20:00` or `8:00 PM`. With two digits it's by the 24-hour clock, so `sunrise-10:00` ends in the morning. |
 | | `nesting` | `yes`, or dates such as `Apr 1 to Aug 31`, if it's closed to protect nesting birds. Otherwise `no` or empty. |
 | | `tide` | If the tide matters there, the one that you usually go at: `low`, `rising`, `high` or `falling`. Otherwise empty. |
-| checklists.csv | `site`, `date`, `time`, `minutes`, `species` | Put `;` between species, and not commas, or give each a row. A count or a remark goes in parentheses after the whole name, as in `Sora (2 heard)`. Include the outings that found nothing. The headings of eBird's "My Data" export work too. |
+| checklists.csv | `site`, `date`, `time`, `minutes`, `species` | Put `;` between species, and not commas, or give each a row. A count or a remark goes in parentheses after the whole name, as in `Sora (2 heard)`. Include the outings that found nothing. The headings of eBird's "My Data" export work too, and a 0 in its `count` column is read as `(0)`. |
 | drives.csv | `from`, `to`, `minutes` | A drive goes both ways, unless you list the way back. Any that you leave out is the quickest chain of the others. |
 | sun.csv | `date`, `sunrise`, `dusk` | It needs the big day. Rows for past dates line the checklists up better. |
 | tides.csv | `date`, `time`, `tide` | Each `high` and `low`. It needs the big day if an open site is tidal. A past checklist whose date isn't here is taken to be at the site's usual tide. |
+
+Four kinds of remark are understood: one with a `?` in it, one that's just `0`, and one that has
+`hybrid` or `domestic` anywhere in it, even `Mallard (with 2 domestic ducks)`. An entry with any of
+those is named under "Not counted as species", and its list is a miss for that bird, unless another
+entry has it. Other remarks mean nothing, so `Sora (maybe)` and `Sora (0 seen)` count as found.
 
 ## How chances are estimated
 
@@ -73,7 +78,7 @@ printed. They cover every run that finishes. That a run doesn't crash or hang is
 |-|-|
 | A species adds at most one to the expected total, and no two species have names that match. | Splitting a cell into names, and what makes two names match, are only tested. Two different names for one bird count as two. |
 | Each stop adds its own chance times the part that earlier stops missed. That chance comes from the estimates for its site, over the minutes of that visit and of any earlier ones there. | The estimates' values are only tested. |
-| No bird is counted at a stop, made its target or said to hang on it, unless one of your checklists has it at that site. | Which rows make up a checklist is only tested, and so is which of those birds get named. |
+| No bird is counted at a stop, made its target or said to hang on it, unless one of your checklists has it at that site. | Which rows make up a checklist is only tested. So is leaving out an entry with a `?` or a count of 0, and which of the birds get named. |
 | When a quarter hour's odds are estimated, a twilight list's birds get none from it unless it overlaps that quarter hour. | Which lists are twilight lists, lining them up by sunrise, and adding up the quarter hours of a visit are only tested. So is the rule that a miss never raises a chance. |
 | Every visit lies within one of its site's opening periods, lasts at least 5 minutes and ends by dusk. Joining periods that overlap adds no minute and loses none. | Reading the hours is only tested. |
 | No stop is at a site whose nesting closure is in force, including its first and last days, and no drive passes through one. Every other site that opens that day is given to the planner. | Reading the closure's dates, and what makes two sites' names match, are only tested. A drive that you list between two open sites is trusted, since the program has no map. |

@@ -48,6 +48,7 @@ pub fn parse(text: Str, all_sites: [Site], season: Season) -> History {
   minutes_column = rows.column(["minutes", "duration (min)"])
   species_column = rows.column(["species", "common name"])
   complete_column = rows.optional_column(["all obs reported"])
+  count_column = rows.optional_column(["count"])
 
   known = Set.of(all_sites.map(site => site.key()))
   var register = species.Register(), found_on = Map<Outing, Set<Size>>()
@@ -84,8 +85,11 @@ pub fn parse(text: Str, all_sites: [Site], season: Season) -> History {
       )
 
       edit found = found_on.get_or_insert(outing, Set())
+      is_count_zero = count_column is some(column) and rows.cell(column) == "0"
       for name in names {
-        _ = if register.number_of(name) is some(number) {
+        _ = if is_count_zero {
+          uncounted_names.add("{name} (0)")
+        } else if register.number_of(name) is some(number) {
           found.add(number)
         } else {
           uncounted_names.add(name)

@@ -119,17 +119,38 @@ fn possible_singulars(key: Str) -> List<Text> {
 }
 
 // This follows eBird, which puts a subspecies in parentheses. "gull sp.", "Greater/Lesser Scaup",
-// hybrids and domestic birds don't count.
+// hybrids and domestic birds don't count. Nor does a bird that was doubted, or wasn't found.
 fn countable_name(written: Str) -> Str? {
   (before, remark) = written.cut('(')
   name = unicode.trim(before)
   lower_remark = (remark else "").lower_ascii()
   is_group = ["sp.", "sp", "spp.", "spp"].any(word => has_word(name, word))
-  is_uncertain = is_group or name.has('/') or name.has('?')
+  is_uncertain = is_group or name.has('/') or written.has('?')
   is_hybrid = has_word(name, "x") or has_word(name, "×") or lower_remark.contains("hybrid")
   if is_uncertain or is_hybrid or lower_remark.contains("domestic") { return none }
+  if remarks_in(written).any(each => is_zero(each)) { return none }
 
   name
+}
+
+// Parentheses within a remark are part of it.
+fn remarks_in(written: Str) -> List<Str> {
+  var remarks = List<Str>(), start = 0, depth = 0
+  for at, byte in written.bytes {
+    if byte == '(' {
+      if depth == 0 { start = at + 1 }
+      depth += 1
+    } else if byte == ')' {
+      depth -= 1
+      if depth == 0 { remarks.push(written[start..at]) }
+    }
+  }
+
+  remarks
+}
+
+fn is_zero(remark: Str) -> Bool {
+  unicode.trim_where(remark, char => char.is_space() or unicode.is_default_ignorable(char)) == "0"
 }
 
 // An outing that found nothing may have a dash or a word in place of an empty cell.
