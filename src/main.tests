@@ -357,3 +357,13 @@ test "a bird with a ? or a count of 0 isn't promised, and is named as left out" 
       """)
   })
 }
+
+test "a bird that was heard isn't a second species" with scenarios {
+  with_tool(() => {
+    rows = "Marsh,2026-05-15,08:00,30,Sora\nMarsh,2025-05-15,08:00,30,Sora heard\n"
+    expect plan_from("Marsh,always\n", rows) == refusal(
+      1,
+      "checklists.csv, line 3: species should be names with ; between them, and any count or remark in (parentheses) after the whole name, not \"Sora heard\"",
+    )
+  })
+}
