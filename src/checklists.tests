@@ -103,6 +103,10 @@ table Remark  | words: Str               | is_in_parentheses: Bool {
   long_dashed | "– pair –"               | false
   labeled     | ": male:"                | false
   bracketed   | "[heard]"                | false
+  heard       | "heard"                  | false
+  seen        | "SEEN"                   | false
+  heard_only  | "Heard-only"             | false
+  not_seen    | "not seen."              | false
 }
 
 type WordNumber = Int where 0 <= it <= 2

@@ -69,3 +69,14 @@ test "a way of saying that nothing was found isn't a species" {
   expect register.number_of(each("-", "—", "...", "None", "nothing", "nil", "No birds", "n/a"))
     is none
 }
+
+test "heard and seen are refused as words of a name, but not within a word or a remark" {
+  word = each("heard", "seen", "HEARD", "Seen", "hEaRd", "he\u{ad}ard")
+  between = each(" ", "\u{a0}", "-", "/", "_", ".", " *", " '", " \u{200b}")
+  name =
+    each("Sora{between}{word}", "{word}{between}Sora", "Sora {word}{between}well (2)", "{word}")
+  expect names_in("Jay; {name}") is none
+
+  good = each("Sora ({word}{between}well)", "Un{word}{between}Rail", "{word}man{between}Gull")
+  expect names_in(good) == [good]
+}
