@@ -10,7 +10,7 @@
 - Is a tide ever a matter of safety or access? Here it only changes the chances. A causeway that
   floods has to be written into the site's hours.
 - Should names be checked against a list of real species? There's none here, so two different names
-  for one bird count as two: an old one and a new one, a typing slip, or "Sora" and "Sora heard".
+  for one bird count as two: an old one and a new one, or a typing slip.
 - Should one lucky sighting count for less? The odds keep growing with the stay, so a Ruff on a
   site's only checklist, of five minutes, gets 99% from a whole day there. The alternative is a cap
   by the number of checklists, which would lower the totals and shorten the stays.
@@ -55,7 +55,8 @@
   a parenthesis with no partner. Inside parentheses, those and ";" are just part of the remark.
 - It's also refused if a word or a "?" follows a remark, as in "Yellow-rumped (Myrtle) Warbler".
 - A name is refused if it has a digit, or if ":", "=", a bracket or a spaced dash is between its
-  words, as in "Sora 2" and "Sora - heard".
+  words, as in "Sora 2" and "Sora - male". So is one with the word "heard" or "seen" outside
+  parentheses, in any capitals and beside any punctuation.
 - A name is refused if it's the English plural of another listed species, or holds one with an
   "and", such as "Soras" or "Sora and Mallard".
 - Species' names ignore capitals, spaces, punctuation, invisible characters and remarks. Hybrids,

@@ -41,7 +41,7 @@ written `2027-05-15`, and times `17:30` or `5:30 PM`, by the local clock.
 | | `hours` | `always`, `closed`, or times such as `00:00-02:00; sunrise-17:00; 19:00-dusk`. A closing time such as `8:00` is refused, so write `08:00`, `20:00` or `8:00 PM`. With two digits it's by the 24-hour clock, so `sunrise-10:00` ends in the morning. |
 | | `nesting` | `yes`, or dates such as `Apr 1 to Aug 31`, if it's closed to protect nesting birds. Otherwise `no` or empty. |
 | | `tide` | If the tide matters there, the one that you usually go at: `low`, `rising`, `high` or `falling`. Otherwise empty. |
-| checklists.csv | `site`, `date`, `time`, `minutes`, `species` | Put `;` between species, and not commas, or give each a row. A count or a remark goes in parentheses after the whole name, as in `Sora (2 heard)`. Include the outings that found nothing. The headings of eBird's "My Data" export work too, and a 0 in its `count` column is read as `(0)`. |
+| checklists.csv | `site`, `date`, `time`, `minutes`, `species` | Put `;` between species, and not commas, or give each a row. A count or a remark goes in parentheses after the whole name, as in `Sora (2 heard)`. `Sora 2`, `Sora heard` and `Sora seen` are refused. Include the outings that found nothing. The headings of eBird's "My Data" export work too, and a 0 in its `count` column is read as `(0)`. |
 | drives.csv | `from`, `to`, `minutes` | A drive goes both ways, unless you list the way back. Any that you leave out is the quickest chain of the others. |
 | sun.csv | `date`, `sunrise`, `dusk` | It needs the big day. Rows for past dates line the checklists up better. |
 | tides.csv | `date`, `time`, `tide` | Each `high` and `low`. It needs the big day if an open site is tidal. A past checklist whose date isn't here is taken to be at the site's usual tide. |

@@ -32,6 +32,7 @@ fn is_one_name(written: Str) -> Bool {
   rest = bare[name.size..]
   not bare.chars.any(char => is_list_mark(char))
     and not holds_count_or_remark(name)
+    and not says_how_found(name)
     and spelling_key(rest).is_empty()
     and not rest.has('?')
 }
@@ -53,6 +54,18 @@ fn holds_count_or_remark(name: Str) -> Bool {
   }
 
   false
+}
+
+// Any punctuation ends a word here, as in "Sora-heard" and "Sora seen!".
+fn says_how_found(name: Str) -> Bool {
+  var plain = ""
+  for char in name.chars {
+    if not unicode.is_default_ignorable(char) {
+      plain.push_char(if is_ignored(char) { ' ' } else { char })
+    }
+  }
+
+  has_word(plain, "heard") or has_word(plain, "seen")
 }
 
 fn is_dash(char: Char) -> Bool { char is '-' | '–' | '—' }
