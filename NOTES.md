@@ -1,23 +1,11 @@
 # Notes
 
 ## Open questions
-- The spec doesn't say where the day starts or ends. The plan starts at its first stop and ends at
-  its last, so the drives from home and back again aren't part of the day.
-- Does a nesting closure also close the road past the site? We assume so, as it's the safer reading.
-  A drive that the birder lists between two open sites is always trusted.
-- Should the day have breaks? The spec asks for the most species, so the plan has no meals or rest,
-  and will spend hours of the night on a small gain.
-- Is a tide ever a matter of safety or access? Here it only changes the chances. A causeway that
-  floods has to be written into the site's hours.
-- Should names be checked against a list of real species? There's none here, so two different names
-  for one bird count as two: an old one and a new one, or a typing slip.
-- Should one lucky sighting count for less? The odds keep growing with the stay, so a Ruff on a
-  site's only checklist, of five minutes, gets 99% from a whole day there. The alternative is a cap
-  by the number of checklists, which would lower the totals and shorten the stays.
 - Does "a count of 0" include a 0 in the Count column of eBird's export? The ticket's examples are all
   remarks, and that column used to be ignored. We take it as "(0)", so that rule 9 holds there too.
-- Should every time need two digits, or an AM or PM? Spreadsheets drop the 0 from 05:30, so a
-  checklist's 5:30 is taken as the morning.
+- Should a stop skip the hours in which its site offers nothing? With twilight lists from both dawn
+  and dusk, one stop can run through the day between them. Those hours add no chance, but they're
+  printed as watching. The alternative is to print them as a wait between two stops.
 
 ## Rules that must always hold
 1. A species adds at most one to my expected total, however many stops offer it.
@@ -49,8 +37,7 @@
 - Checklist rows with the same site, date, time and minutes are one checklist.
 - Rows are skipped, and counted under "Left out", if they're after the big day, out of season, at an
   unlisted site, untimed, or marked by eBird as incomplete.
-- In any file, a row is refused if it has something to the right of the last heading. But if a
-  column follows `species`, an unquoted "Sora, Mallard" puts the Mallard there, and it's lost.
+- In any file, a row is refused if it has something to the right of the last heading.
 - A species cell is refused if it has a comma, "&", "+", "|", a tab or a line break between words, or
   a parenthesis with no partner. Inside parentheses, those and ";" are just part of the remark.
 - It's also refused if a word or a "?" follows a remark, as in "Yellow-rumped (Myrtle) Warbler".

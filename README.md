@@ -69,6 +69,21 @@ a list that's wholly in the dark speaks for the whole night. One that's half day
 day list, and even its owls are sought by day. To avoid both limits, split a list at first light or
 at dusk.
 
+## Limits that could surprise you
+
+- The day begins at the first stop and ends at the last, so the drives from home and back aren't in
+  it. It has no breaks for meals or rest.
+- A nesting closure closes the road through the site too. But a tide only changes the chances, so one
+  that bars the way has to go in the site's hours.
+- There's no list of real species, so a typing slip or an old name is another bird.
+- A real name with the word "Heard" is refused too, so write `HeardIsland Shag`.
+- A lucky sighting has no cap. A Ruff on a site's only checklist, of five minutes, gets 99% from a
+  whole day there.
+- A checklist's bare `5:30` is the morning.
+- An unquoted `Sora, Mallard` loses the Mallard if another column follows `species`.
+- A long stop doesn't say when to look for each bird. One from a twilight list has its chance only in
+  that list's quarter hours, even if the stop runs on through noon.
+
 ## What's proved, and what's tested
 
 The proofs begin once the files' cells have been read, and end at the finished plan, before it's
