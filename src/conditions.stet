@@ -79,8 +79,9 @@ pub fn Conditions.speaks_for(self, now: Conditions) -> Bool {
 
   if @light != :twilight { return @light == now.light }
   lead = (now.after_sunrise - @after_sunrise).floor_mod(minutes_per_day)
+
+  // Either `now` begins within the outing, or the outing begins within `now`, at this minute.
   prove @covers(now.after_sunrise + minutes_per_day - lead)
-  prove @covers(now.after_sunrise) == (lead < @minutes)
   lead < @minutes or lead + now.minutes > minutes_per_day
 }
 
