@@ -94,7 +94,7 @@ printed. They cover every run that finishes. That a run doesn't crash or hang is
 | A species adds at most one to the expected total, and no two species have names that match. | Splitting a cell into names, and what makes two names match, are only tested. Two different names for one bird count as two. |
 | Each stop adds its own chance times the part that earlier stops missed. That chance comes from the estimates for its site, over the minutes of that visit and of any earlier ones there. | The estimates' values are only tested. |
 | No bird is counted at a stop, made its target or said to hang on it, unless one of your checklists has it at that site. | Which rows make up a checklist is only tested. So is leaving out an entry with a `?` or a count of 0, and which of the birds get named. |
-| When a quarter hour's odds are estimated, a twilight list's birds get none from it unless it overlaps that quarter hour. | Which lists are twilight lists, lining them up by sunrise, and adding up the quarter hours of a visit are only tested. So is the rule that a miss never raises a chance. |
+| If a site has a bird only on twilight lists, its estimate is zero for each quarter hour that none of those overlaps. | Which lists are twilight lists, lining them up by sunrise, and adding up the quarter hours of a visit are only tested. So is that a twilight list changes no other chance outside its quarter hours, and that a miss never raises a chance. |
 | Every visit lies within one of its site's opening periods, lasts at least 5 minutes and ends by dusk. Joining periods that overlap adds no minute and loses none. | Reading the hours is only tested. |
 | No stop is at a site whose nesting closure is in force, including its first and last days, and no drive passes through one. Every other site that opens that day is given to the planner. | Reading the closure's dates, and what makes two sites' names match, are only tested. A drive that you list between two open sites is trusted, since the program has no map. |
 | Each drive takes the time that you listed for it, or else for the way back. If you listed neither, it takes the sum of your times through the sites that it passes, and no other chain through the day's open sites is quicker. | Reading drives.csv is only tested. |
