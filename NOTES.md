@@ -1,11 +1,9 @@
 # Notes
 
 ## Open questions
-- Does "a count of 0" include a 0 in the Count column of eBird's export? The ticket's examples are all
-  remarks, and that column used to be ignored. We take it as "(0)", so that rule 9 holds there too.
-- Should a stop skip the hours in which its site offers nothing? With twilight lists from both dawn
-  and dusk, one stop can run through the day between them. Those hours add no chance, but they're
-  printed as watching. The alternative is to print them as a wait between two stops.
+- Which eight entries should "Not counted as species" name in a replan? The ticket says that today's
+  `Sora (?)` is named, but a lifetime's checklists fill all eight places. We keep the limit, and give
+  today's entries the first claim on it. They're still printed after those from the checklists.
 
 ## Rules that must always hold
 1. A species adds at most one to my expected total, however many stops offer it.
@@ -13,16 +11,21 @@
 3. I'm never sent to a site that's closed to protect nesting birds, or routed through one.
 4. Every visit falls within the site's opening hours.
 5. The printed minutes fill the day from midnight to dusk exactly, and each drive gets the time that
-   I said it takes, or else the sum of my times along a chain of drives.
+   I said it takes, or else the sum of my times along a chain of drives. A replan's minutes fill the
+   time from now to dusk exactly, and the drive from where I am takes its full time.
 6. I'm never promised a bird at a site where none of my checklists has it.
 7. A list that was mostly in the dark, but not wholly, never gives me a chance of a bird outside the
    quarter hours that it covered.
 8. A checklist that missed a bird never raises its chance.
 9. I'm never promised a bird at a site where my checklists have it only with a "?" or a count of 0.
+10. A bird that I've found today counts exactly once, and is never a target again.
+11. On a given route, time spent missing a bird today never raises its total chance.
 
 ## Other rules
 - A visit lasts at least 5 minutes. A site can be visited more than once, and an unbroken stay is one
-  visit.
+  visit. But a replan's first stop is a visit of its own, even if I stay on where I am.
+- A stop doesn't begin before its site first offers a bird, or end after it last does. In a replan
+  that goes by the birds and the hours that are left. It may run through idle hours in between.
 - Between routes that are all but equal, fewer stops and less driving win.
 - A target is a bird that the stop adds at least 10% to. Long shots of 1% or more make a short list
   up to three.
@@ -49,7 +52,8 @@
 - Species' names ignore capitals, spaces, punctuation, invisible characters and remarks. Hybrids,
   domestic birds and names with "sp.", "spp.", "/" or "?" don't count, and nor do "-", "none",
   "nothing", "nil" and "no birds".
-- "Not counted as species" and "Not in sites.csv" each name the first eight, and count the rest.
+- "Not counted as species" and "Not in sites.csv" each name the first eight, and count the rest. In a
+  replan, today's entries get their places before those of the checklists.
 - Sites' names ignore capitals, extra spaces, invisible characters and the style of an apostrophe or
   a dash.
 - Hours that run backwards, such as 22:00-02:00, are refused. With `sunrise` or `dusk` in them, they
@@ -60,3 +64,7 @@
 - A drive may pass a site outside its hours, but not one that's closed all day.
 - A listed drive keeps its time even if a chain of others is quicker. One of 0 minutes has no line.
 - If no stop is worth making, the itinerary is one long wait, and the exit code is 0.
+- A visit in today.csv may begin as another ends, with no time for the drive. Of two that overlap, the
+  one further down the file is refused.
+- If a checklist has "Soras" and today.csv has "Sora", it's the line of today.csv that's refused.
+- A bird that the checklists have only with a "?" or a count of 0 is "New today" when I find it.
