@@ -2,18 +2,19 @@
 import time { Date }
 import ./clock { Minutes }
 import ./sheet { Sheet }
+import ./sightings
 import ./sites { Key, Site }
-import ./species
+import ./species { Register }
 import ./sun
 
 // Rows that agree on all of this are one checklist.
 pub data Outing { site: Key, date: Date, start: Minutes, minutes: Minutes } where minutes > 0
 
-// `found` has positions in the history's `species`.
+// `found` has positions in the history's `species.names`.
 pub data Checklist { outing: Outing, found: Set<Size> }
 
 pub data History {
-  species: List<Text>,
+  species: Register,
   checklists: List<Checklist>,
   skipped_rows: Map<SkipReason, Int>,
   unknown_sites: Set<Text>,
@@ -34,9 +35,9 @@ pub data Season { big_day: Date, days: Int }
 pub fn parse(text: Str, all_sites: [Site], season: Season) -> History {
   // No species is listed twice, under names that differ only in what spelling_key ignores.
   claim if succeeds {
-    every i, name in result.species {
+    every i, name in result.species.names {
       every j in 0..i {
-        species.spelling_key(result.species[j]) != species.spelling_key(name)
+        species.spelling_key(result.species.names[j]) != species.spelling_key(name)
       }
     }
   }
@@ -51,9 +52,8 @@ pub fn parse(text: Str, all_sites: [Site], season: Season) -> History {
   count_column = rows.optional_column(["count"])
 
   known = Set.of(all_sites.map(site => site.key()))
-  var register = species.Register(), found_on = Map<Outing, Set<Size>>()
+  var birds = sightings.Reader(), found_on = Map<Outing, Set<Size>>()
   var skipped_rows = Map<SkipReason, Int>(), unknown_sites = Set<Text>()
-  var uncounted_names = Set<Text>(), first_lines = List<Int>()
   while rows.next() {
     date = rows.date(date_column)
     site = sites.key_of(rows.cell(site_column))
@@ -79,41 +79,16 @@ pub fn parse(text: Str, all_sites: [Site], season: Season) -> History {
         minutes: rows.minutes(minutes_column),
       }
 
-      names = species.names_in(rows.cell(species_column)) else fail rows.bad_cell(
-        species_column,
-        "names with ; between them, and any count or remark in (parentheses) after the whole name",
-      )
-
-      edit found = found_on.get_or_insert(outing, Set())
-      is_count_zero = count_column is some(column) and rows.cell(column) == "0"
-      for name in names {
-        _ = if is_count_zero {
-          uncounted_names.add("{name} (0)")
-        } else if register.number_of(name) is some(number) {
-          found.add(number)
-        } else {
-          uncounted_names.add(name)
-        }
-      }
-
-      first_lines.grow_to(register.names.size, rows.line())
+      birds.read_row(rows, species_column, count_column, edit found_on.get_or_insert(outing, Set()))
     }
   }
 
-  for number, name in register.names {
-    if register.species_within(name) is some(other) {
-      fail sheet.Mistake {
-        line: first_lines[number],
-        message: "\"{name}\" would count {other} twice (give each species one name, and put ; between them)",
-      }
-    }
-  }
-
+  birds.refuse_doubles()
   History {
-    species: register.names,
+    species: birds.register,
     checklists: found_on.map((outing, found) => Checklist { outing, found }),
     skipped_rows,
     unknown_sites,
-    uncounted_names,
+    uncounted_names: birds.uncounted_names,
   }
 }

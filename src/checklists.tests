@@ -14,7 +14,7 @@ test "rows of one outing make one checklist, which has each species once" {
       marsh,2026-05-10,6:00,30,sora;Osprey
       """
   )
-  expect history.species == ["Sora", "Mallard", "Osprey"]
+  expect history.species.names == ["Sora", "Mallard", "Osprey"]
   expect history.checklists.map(checklist => checklist.found.keys()) == [[0, 1, 2], []]
   expect history.uncounted_names.keys() == ["gull sp."]
 }
@@ -59,7 +59,7 @@ test "a name that would count another species again is refused, whichever comes 
 
 test "a real name may hold an \"and\", or another bird's name" {
   birds = "Black and white Warbler; Black-and-white Warbler (2); Jay; Siberian Jay"
-  expect history_of("{headings}Marsh,2026-05-10,06:00,30,{birds}\n").species
+  expect history_of("{headings}Marsh,2026-05-10,06:00,30,{birds}\n").species.names
     == ["Black and white Warbler", "Jay", "Siberian Jay"]
 }
 
@@ -140,7 +140,7 @@ test "however birds are written, just those birds are counted, or else the file 
     return
   }
 
-  expect Set.of(history.species) == names and has_one_name_each
+  expect Set.of(history.species.names) == names and has_one_name_each
 }
 
 test "a count or a remark outside parentheses doesn't make a new species, or lose one" {
@@ -170,7 +170,7 @@ test "a plural isn't another species" {
     ..,
   }
 
-  expect history_of("{headings}Marsh,2026-05-10,06:00,30,gull spp.\n").species.is_empty()
+  expect history_of("{headings}Marsh,2026-05-10,06:00,30,gull spp.\n").species.names.is_empty()
 }
 
 test "no bird counts twice for being written in the plural" {
@@ -187,7 +187,7 @@ test "a bird whose count is 0 in eBird's export wasn't found" {
     Mallard,10,Marsh,2026-05-11,06:15 PM,45
     Osprey,,Marsh,2026-05-11,06:15 PM,45
     """)
-  expect history.species == ["Sora", "Mallard", "Osprey"]
+  expect history.species.names == ["Sora", "Mallard", "Osprey"]
   expect history.checklists.map(checklist => checklist.found.keys()) == [[], [0, 1, 2]]
   expect history.uncounted_names.keys() == ["Merlin (0)"]
 }
@@ -225,7 +225,7 @@ test "a list has just the birds that were found, and the other entries are named
   history = history_of(text)
   expect history.checklists.size == lists.size
   for i, entries in lists {
-    expect Set.of(history.checklists[i].found.map(number => history.species[number]))
+    expect Set.of(history.checklists[i].found.map(number => history.species.names[number]))
       == Set.of(entries.filter(entry => entry.is_found()).map(entry => copy entry.bird.one))
   }
 

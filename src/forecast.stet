@@ -54,7 +54,7 @@ pub fn Forecast.new(
   suns: SunTable,
   tide_table: TideTable,
 ) -> Forecast {
-  claim result.species == history.species and result.outlooks.size == today.sites.size
+  claim result.species == history.species.names and result.outlooks.size == today.sites.size
 
   // A site offers the birds on its own checklists, and no others.
   claim every i, site in today.sites {
@@ -67,7 +67,7 @@ pub fn Forecast.new(
   outlooks = today.sites.map(
     site => outlook_for(site, by_site.get(site.key()) else [], today, suns, tide_table)
   )
-  Forecast { species: history.species, outlooks }
+  Forecast { species: history.species.names, outlooks }
 }
 
 fn group_by_site(all: [Checklist]) -> Map<Key, List<Checklist>> {

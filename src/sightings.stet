@@ -1,0 +1,50 @@
+// Reads the birds in the rows of a file, and sees that none would count twice.
+import ./sheet { Column, Sheet }
+import ./species { Register }
+
+pub type Reader {
+  pub readonly register: Register = Register(),
+  pub readonly uncounted_names: Set<Text> = Set(),
+  first_lines: Map<Text, Int> = Map(),  // where each name in the register first came up
+}
+
+pub fn Reader.new() -> Reader { Reader {} }
+
+// Adds the species that were found in the current row to `found`, by their numbers in the register.
+pub fn Reader.read_row(
+  edit self,
+  rows: Sheet,
+  species_column: Column,
+  count_column: Column?,
+  edit found: Set<Size>,
+) {
+  names = species.names_in(rows.cell(species_column)) else fail rows.bad_cell(
+    species_column,
+    "names with ; between them, and any count or remark in (parentheses) after the whole name",
+  )
+
+  known_count = @register.names.size
+  is_count_zero = count_column is some(column) and rows.cell(column) == "0"
+  for name in names {
+    _ = if is_count_zero {
+      @uncounted_names.add("{name} (0)")
+    } else if @register.number_of(name) is some(number) {
+      found.add(number)
+    } else {
+      @uncounted_names.add(name)
+    }
+  }
+
+  for name in @register.names[known_count..] { @first_lines[name] = rows.line() }
+}
+
+// This has to wait for the last row, since "Soras" may come before "Sora".
+pub fn Reader.refuse_doubles(self) {
+  for name in @register.names {
+    other = @register.species_within(name) else continue
+    fail sheet.Mistake {
+      line: @first_lines.get(name) else panic("each name came from a row"),
+      message: "\"{name}\" would count {other} twice (give each species one name, and put ; between them)",
+    }
+  }
+}
