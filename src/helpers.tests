@@ -1,7 +1,7 @@
 import time { Date }
 import ./checklists
 import ./clock { Minutes, Span }
-import ./day { Day }
+import ./day { Day, Now }
 import ./forecast { Forecast }
 import ./roads
 import ./sites
@@ -20,6 +20,13 @@ pub fn may_day(site_rows: Str, drive_rows: Str = "") -> Day {
   all_sites = sites.parse("site,hours,nesting,tide\n{site_rows}", today)
   drives = roads.parse("from,to,minutes\n{drive_rows}", all_sites)
   Day(date("2027-05-15"), today, all_sites, drives)
+}
+
+// The rest of that day, for a birder who's at this site now.
+pub fn rest_of(take today: Day, time: Str, site: Str) -> Day {
+  position = today.sites.find_where(each => each.name == site) else panic("that site isn't open")
+  today.start_from(Now { time: at(time), site: position })
+  today
 }
 
 // The forecast from these rows of checklists.csv, and any more of sun.csv.

@@ -10,9 +10,11 @@ pub type Region { pub readonly offers: List<Offer> } where not offers.is_empty()
 
 pub data Offer { site: Size, during: Span }
 
+// A replan has only the sites that the birder can drive to.
 pub fn regions_of(today: Day, forecast: Forecast) -> List<Region> {
   var left = List<Offer>(), regions = List<Region>()
   for site, outlook in forecast.outlooks {
+    if today.start_site() is some(here) and today.roads.minutes(here, site) is none { continue }
     if outlook.worthwhile is some(during) { left.push(Offer { site, during }) }
   }
 
@@ -36,9 +38,15 @@ pub fn regions_of(today: Day, forecast: Forecast) -> List<Region> {
 const nearby_minutes = 120
 
 // The parts of the region around `count` of its sites, each as far as can be from those before it.
+// In a replan, the first is the nearest to the birder.
 pub fn Region.districts(self, today: Day, count: Size) -> List<Region> {
   var centers = List<Size>()
-  for _ in 0..count {
+  if today.start_site() is some(here) {
+    nearest = @offers.min_by(offer => minutes_apart(today, here, offer.site))
+    centers.push((nearest else panic("a region has sites")).site)
+  }
+
+  while centers.size < count {
     farthest = @offers.max_by(offer => {
       centers.map(center => minutes_apart(today, center, offer.site)).min() else 0
     })
@@ -86,7 +94,9 @@ pub fn Region.vary(
 }
 
 fn Region.make_move(self, today: Day, edit wishes: List<Wish>, edit rng: Rng) {
-  if wishes.is_empty() { return wishes.push(@random_wish(today, none, edit rng)) }
+  if wishes.is_empty() {
+    return wishes.push(@random_wish(today, today.start_site(), edit rng))
+  }
 
   here = rng.below(wishes.size)
   other = rng.below(wishes.size)
@@ -148,6 +158,10 @@ fn stay_near(minutes: Int) -> Stay { minutes.clamp(shortest_stay, minutes_per_da
 // A site that can't be reached costs no driving, since the route will leave it out.
 fn busy_minutes(today: Day, wishes: [Wish]) -> Int {
   var minutes = wishes.sum(wish => Int(wish.stay))
+  if today.start_site() is some(here) and wishes.first() is some(first) {
+    minutes += today.roads.minutes(here, first.site) else 0
+  }
+
   for i in 1..wishes.size {
     minutes += today.roads.minutes(wishes[i - 1].site, wishes[i].site) else 0
   }

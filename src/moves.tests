@@ -1,4 +1,4 @@
-import ./helpers { forecast_for, may_day, span, yearly }
+import ./helpers { forecast_for, may_day, rest_of, span, yearly }
 
 test "regions are joined by roads, and leave out sites with no birds" {
   today =
@@ -7,6 +7,20 @@ test "regions are joined by roads, and leave out sites with no birds" {
     forecast_for(today, ["a", "b", "island"].map(site => yearly(1, site, "07:00", "Jay")).join(""))
   expect regions_of(today, forecast).map(region => region.offers.map(offer => offer.site).sorted())
     == [[3], [0, 1]]
+
+  replan = rest_of(today, "09:00", "junction")
+  expect regions_of(replan, forecast).map(region => region.offers.map(offer => offer.site).sorted())
+    == [[0, 1]]
+}
+
+test "a replan's first district is the one that the birder is in" {
+  here = each("a", "b", "c")
+  today = rest_of(may_day("a,always\nb,always\nc,always\n", "a,b,200\nb,c,200\n"), "09:00", here)
+  forecast =
+    forecast_for(today, ["a", "b", "c"].map(site => yearly(1, site, "07:00", "Jay")).join(""))
+  districts = regions_of(today, forecast)[0].districts(today, 2)
+  expect districts.size == 2
+  expect districts[0].offers.map(offer => today.sites[offer.site].name) == [here]
 }
 
 test "sharing out minutes changes the total by just that many" (seed: u8, minutes: i8) {

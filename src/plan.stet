@@ -21,30 +21,32 @@ pub type Plan {
 
 // The drive takes the time that the birder listed for it. If he listed none, it takes the sum of
 // his times from site to site along the way.
-spec fn takes_stated_time(today: Day, from: Stop, passed: [Size], to: Stop) -> Bool {
-  if roads.stated_minutes(today.roads.drives, today.roads.keys, from.site, to.site)
-      is some(stated) {
+spec fn takes_stated_time(today: Day, from: Size, passed: [Size], to: Stop) -> Bool {
+  if roads.stated_minutes(today.roads.drives, today.roads.keys, from, to.site) is some(stated) {
     passed.is_empty() and to.drive == stated
   } else {
-    roads.chain_minutes(today.roads.drives, today.roads.keys, from.site, passed + [to.site])
-      == to.drive
+    roads.chain_minutes(today.roads.drives, today.roads.keys, from, passed + [to.site]) == to.drive
   }
 }
 
 pub fn Plan.new(today: Day, forecast: Forecast, effort: Size) -> Plan {
   claim every stop in result.stops { route.is_allowed(today, stop) }
   claim every stop in result.stops { stop.watch.end - stop.watch.start >= route.shortest_stay }
-  claim route.fits_before(today.sun.dusk, result.stops)
+  claim route.fits_between(today.start_time(), today.sun.dusk, result.stops)
 
-  // The day starts at its first stop, and each drive after that takes the birder's own time.
+  // Each drive takes the birder's own time, including the one from where he is now.
   claim result.passed.size == result.stops.size
-  claim if result.stops.first() is some(first) { first.drive == 0 }
+  claim if result.stops.first() is some(first) { route.is_first_drive(today, first) }
+  claim if today.now is some(now) and result.stops.first() is some(first) {
+    takes_stated_time(today, now.site, result.passed[0], first)
+  }
+
   claim every i in 1..result.stops.size {
     today.roads.minutes(result.stops[i - 1].site, result.stops[i].site) == result.stops[i].drive
   }
 
   claim every i in 1..result.stops.size {
-    takes_stated_time(today, result.stops[i - 1], result.passed[i], result.stops[i])
+    takes_stated_time(today, result.stops[i - 1].site, result.passed[i], result.stops[i])
   }
 
   // No drive goes through a nesting closure.
@@ -54,9 +56,13 @@ pub fn Plan.new(today: Day, forecast: Forecast, effort: Size) -> Plan {
     }
   }
 
-  // The entries fill the day, with each visit and drive in its place, and waiting only in between.
-  claim timeline.fills(result.entries, today.sun.dusk)
-  claim every entry in result.entries { timeline.agrees_with(result.stops, entry) }
+  // The entries fill what's left of the day, with each visit and drive in its place, and waiting
+  // only in between.
+  claim timeline.fills(result.entries, today.start_time(), today.sun.dusk)
+  claim every entry in result.entries {
+    timeline.agrees_with(result.stops, today.start_time(), entry)
+  }
+
   claim timeline.shows_all(result.entries, result.stops)
 
   // The tallies are those of these stops, each at its own site and time.
@@ -71,10 +77,11 @@ pub fn Plan.new(today: Day, forecast: Forecast, effort: Size) -> Plan {
 
   stops = route.lay_out(today, search.best_wishes(today, forecast, effort))
   passed = List.filled_by(stops.size, i => {
-    if i == 0 { List<Size>() } else { today.roads.via(stops[i - 1].site, stops[i].site) }
+    from = stops.get(i - 1)?.site else today.start_site()
+    if from is some(site) { today.roads.via(site, stops[i].site) } else { List<Size>() }
   })
 
-  entries = timeline.of(stops, today.sun.dusk)
+  entries = timeline.of(stops, today.start_time(), today.sun.dusk)
   tallies = prospects.tallies_of(forecast, stops)
   Plan { stops, passed, entries, tallies }
 }

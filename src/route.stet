@@ -12,7 +12,8 @@ pub type Stay = Int where shortest_stay <= it <= clock.minutes_per_day
 // A wish to watch at one of the day's sites for this long, at some time `during` this span.
 pub data Wish { site: Size, stay: Stay, during: Span }
 
-// `drive` is the time that it takes to get here from the stop before.
+// `drive` is the time that it takes to get here from the stop before, or from where the birder is
+// now.
 pub data Stop { site: Size, drive: Minutes, watch: Span }
 
 // The site is open from the first minute of the visit to the last, and has no nesting closure.
@@ -25,10 +26,19 @@ pub spec fn is_allowed(today: Day, stop: Stop) -> Bool {
 }
 
 // There's time for each drive, and the last visit is over by dusk.
-pub spec fn fits_before(dusk: Int, stops: [Stop]) -> Bool {
+pub spec fn fits_between(start: Int, dusk: Int, stops: [Stop]) -> Bool {
   every i, stop in stops {
-    (if i == 0 { 0 } else { stops[i - 1].watch.end }) + stop.drive <= stop.watch.start
+    (if i == 0 { start } else { stops[i - 1].watch.end }) + stop.drive <= stop.watch.start
       and stop.watch.end <= dusk
+  }
+}
+
+// A whole day begins at its first stop, and a replan with the drive there from where the birder is.
+pub spec fn is_first_drive(today: Day, first: Stop) -> Bool {
+  if today.now is some(now) {
+    today.roads.minutes(now.site, first.site) == first.drive
+  } else {
+    first.drive == 0
   }
 }
 
@@ -36,9 +46,9 @@ pub spec fn fits_before(dusk: Int, stops: [Stop]) -> Bool {
 // and one that can't be reached or has no room is left out.
 pub fn lay_out(today: Day, wishes: [Wish]) -> List<Stop> {
   claim every stop in result { is_allowed(today, stop) }
-  claim fits_before(today.sun.dusk, result)
+  claim fits_between(today.start_time(), today.sun.dusk, result)
   claim every stop in result { stop.watch.end - stop.watch.start >= shortest_stay }
-  claim if result.first() is some(first) { first.drive == 0 }
+  claim if result.first() is some(first) { is_first_drive(today, first) }
   claim every i in 1..result.size {
     today.roads.minutes(result[i - 1].site, result[i].site) == result[i].drive
   }
@@ -50,12 +60,12 @@ pub fn lay_out(today: Day, wishes: [Wish]) -> List<Stop> {
 
   var stops = List<Stop>()
   for wish in wishes {
-    var drive: Minutes = 0, arrival = 0
-    if stops.last() is some(last) {
-      drive = today.roads.minutes(last.site, wish.site) else continue
-      arrival = last.watch.end + drive
+    var drive: Minutes = 0
+    if (stops.last()?.site else today.start_site()) is some(here) {
+      drive = today.roads.minutes(here, wish.site) else continue
     }
 
+    arrival = (stops.last()?.watch.end else today.start_time()) + drive
     earliest = max(arrival, wish.during.start)
     latest = min(today.sun.dusk, wish.during.end)
     watch = first_opening(today.sites[wish.site].hours, earliest, latest, wish.stay) else continue

@@ -1,5 +1,5 @@
 import ./clock
-import ./helpers { bird_name, forecast_for, may_day, span, yearly }
+import ./helpers { bird_name, forecast_for, may_day, rest_of, span, yearly }
 import ./prospects
 import ./tally
 
@@ -53,6 +53,21 @@ test "the best region wins, though its sites are each poorer than the island" {
       + yearly(5, "b", "11:00", "F;G"),
   )
   expect site_names(today, best_stops(today, forecast)) == ["a", "b"]
+}
+
+test "a replan keeps to what the birder can reach in time" {
+  whole_day =
+    may_day("island,always\nhome,always\nnear,always\nfar,always\n", "home,near,10\nhome,far,180\n")
+  forecast = forecast_for(
+    whole_day,
+    yearly(5, "island", "18:00", "A;B;C;D")
+      + yearly(5, "far", "18:00", "E;F;G")
+      + yearly(5, "near", "18:00", "H"),
+  )
+  expect site_names(whole_day, best_stops(rest_of(whole_day, "16:30", "home"), forecast)) == ["far"]
+  expect site_names(whole_day, best_stops(rest_of(whole_day, "17:00", "home"), forecast))
+    == ["near"]
+  expect best_stops(rest_of(whole_day, "19:46", "home"), forecast).is_empty()
 }
 
 test "with nothing to find, there are no stops" {

@@ -1,4 +1,4 @@
-// Accounts for every minute from midnight to dusk. The itinerary has a line for each entry.
+// Accounts for every minute from the plan's start to dusk. The itinerary has a line for each entry.
 import ./clock { Minutes, Span }
 import ./route { Stop }
 
@@ -7,29 +7,30 @@ pub type Activity = drive(Size) | wait | watch(Size)
 
 pub data Entry { activity: Activity, span: Span }
 
-// The entries run from midnight to `end`, with no gap and no overlap.
-pub spec fn fills(entries: [Entry], end: Int) -> Bool {
+// The entries run from `start` to `end`, with no gap and no overlap.
+pub spec fn fills(entries: [Entry], start: Int, end: Int) -> Bool {
   (every i, entry in entries {
-    entry.span.start == if i == 0 { 0 } else { entries[i - 1].span.end }
-  }) and end == if entries.is_empty() { 0 } else { entries[entries.size - 1].span.end }
+    entry.span.start == if i == 0 { start } else { entries[i - 1].span.end }
+  }) and end == if entries.is_empty() { start } else { entries[entries.size - 1].span.end }
 }
 
 // A drive starts as the visit before it ends, and a wait takes no time from a drive or a visit.
-pub spec fn agrees_with(stops: [Stop], entry: Entry) -> Bool {
+pub spec fn agrees_with(stops: [Stop], start: Int, entry: Entry) -> Bool {
   match entry.activity {
     :drive(i) => i < stops.size
-      and entry.span.start == departure_for(stops, i)
+      and entry.span.start == departure_for(stops, start, i)
       and entry.span.end - entry.span.start == stops[i].drive
     :wait => every i, stop in stops {
-      is_outside(entry.span, departure_for(stops, i), departure_for(stops, i) + stop.drive)
+      departure = departure_for(stops, start, i)
+      is_outside(entry.span, departure, departure + stop.drive)
         and is_outside(entry.span, stop.watch.start, stop.watch.end)
     }
     :watch(i) => i < stops.size and entry.span == stops[i].watch
   }
 }
 
-spec fn departure_for(stops: [Stop], i: Int) -> Int {
-  if stops.get(i - 1) is some(before) { before.watch.end } else { 0 }
+spec fn departure_for(stops: [Stop], start: Int, i: Int) -> Int {
+  if stops.get(i - 1) is some(before) { before.watch.end } else { start }
 }
 
 spec fn is_outside(span: Span, start: Int, end: Int) -> Bool {
@@ -45,18 +46,18 @@ pub spec fn shows_all(entries: [Entry], stops: [Stop]) -> Bool {
 }
 
 // The birder leaves each stop as soon as it's over, and does any waiting at the next one.
-pub fn of(stops: [Stop], dusk: Minutes) -> List<Entry> {
-  proved require route.fits_before(dusk, stops)
-  claim fills(result, dusk)
-  claim result.sum(entry => entry.span.end - entry.span.start) == dusk
-  claim every entry in result { agrees_with(stops, entry) }
+pub fn of(stops: [Stop], start: Minutes, dusk: Minutes) -> List<Entry> {
+  proved require start <= dusk and route.fits_between(start, dusk, stops)
+  claim fills(result, start, dusk)
+  claim result.sum(entry => entry.span.end - entry.span.start) == dusk - start
+  claim every entry in result { agrees_with(stops, start, entry) }
   claim shows_all(result, stops)
 
-  var entries = List<Entry>(), now: Minutes = 0
+  var entries = List<Entry>(), now = start
   for i, stop in stops {
-    invariant now == if i == 0 { 0 } else { stops[i - 1].watch.end }
-    invariant fills(entries, now)
-    invariant entries.sum(entry => entry.span.end - entry.span.start) == now
+    invariant now == if i == 0 { start } else { stops[i - 1].watch.end }
+    invariant fills(entries, start, now)
+    invariant entries.sum(entry => entry.span.end - entry.span.start) == now - start
 
     arrival = now + stop.drive
     add(edit entries, :drive(i), now, arrival)

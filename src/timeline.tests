@@ -7,7 +7,7 @@ test "every minute is driving, waiting or watching" {
     Stop { site: 2, drive: 15, watch: span("08:15", "19:00") },
   ]
 
-  expect of(stops, 1200) == [
+  expect of(stops, 0, 1200) == [
     Entry { activity: :watch(0), span: span("00:00", "01:00") },
     Entry { activity: :drive(1), span: span("01:00", "01:20") },
     Entry { activity: :wait, span: span("01:20", "06:00") },
@@ -18,4 +18,13 @@ test "every minute is driving, waiting or watching" {
   ]
 }
 
-expect of([], 1200) == [Entry { activity: :wait, span: span("00:00", "20:00") }]
+expect of([], 0, 1200) == [Entry { activity: :wait, span: span("00:00", "20:00") }]
+expect of([], 570, 1200) == [Entry { activity: :wait, span: span("09:30", "20:00") }]
+
+test "a replan begins with the drive, and then any wait" {
+  expect of([Stop { site: 1, drive: 25, watch: span("10:00", "20:00") }], 570, 1200) == [
+    Entry { activity: :drive(0), span: span("09:30", "09:55") },
+    Entry { activity: :wait, span: span("09:55", "10:00") },
+    Entry { activity: :watch(0), span: span("10:00", "20:00") },
+  ]
+}
