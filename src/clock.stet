@@ -31,4 +31,9 @@ fn parse_digits(text: Str) -> Minutes? {
   if minute < 60 { Minutes.of(hour * 60 + minute) } else { none }
 }
 
+// With no AM or PM, it takes two digits to show a 24-hour clock, so 8:00 may be the evening.
+pub fn has_bare_hour(time: Str) -> Bool {
+  time.find(':') == 1 and not time.lower_ascii().ends_with("m")
+}
+
 pub fn format(time: Minutes) -> Text { "{(time / 60).zero_pad(2)}:{(time % 60).zero_pad(2)}" }

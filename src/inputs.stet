@@ -2,6 +2,7 @@
 import io
 import ./checklists { History, Season }
 import ./day { Day }
+import ./replan { Request }
 import ./roads
 import ./sheet
 import ./sites { Site }
@@ -19,13 +20,14 @@ pub data Inputs {
 // Something that's wrong in a file, or missing from it.
 pub data BadInput { message: Text }
 
-pub fn read_folder(folder: Path, season: Season) -> Inputs {
+pub fn read_folder(folder: Path, season: Season, request: Request?) -> Inputs {
   date = season.big_day
   suns = parse_file(folder, "sun.csv", text => sun.parse(text))
   todays_sun = suns.on(date) else fail BadInput { message: "sun.csv has no row for {date}" }
   all_sites = parse_file(folder, "sites.csv", text => sites.parse(text, todays_sun))
   drives = parse_file(folder, "drives.csv", text => roads.parse(text, all_sites))
-  today = Day(date, todays_sun, all_sites, drives)
+  var today = Day(date, todays_sun, all_sites, drives)
+  if request is some(asked) { today.start_from(asked.now_on(today, all_sites)) }
 
   tide_table = parse_file(
     folder,

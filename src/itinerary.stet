@@ -48,6 +48,12 @@ fn Itinerary.write_heading(self, edit page: Page) {
   turns = @tide_table.on(date).map(turn => "{turn.stage.name} {clock.format(turn.time)}")
   if not turns.is_empty() { page.line("Tides: {turns.join(", ")}") }
 
+  if @today.now is some(now) {
+    page.line(
+      "Now: {clock.format(now.time)} at {@today.sites[now.site].name}, with 0 species found"
+    )
+  }
+
   total = in_tenths(tally.expected_total(@plan.tallies))
   evidence = @forecast.outlooks.sum(outlook => Int(outlook.checklist_count))
   page.line(
@@ -113,8 +119,10 @@ fn Itinerary.write_minutes(self, edit page: Page) {
     }
   }
 
+  total = @today.sun.dusk - @today.start_time()
+  start = if @today.now is some(now) { clock.format(now.time) } else { "midnight" }
   page.line(
-    "Minutes: {watching} watching + {driving} driving + {waiting} waiting = {@today.sun.dusk}, midnight to dusk"
+    "Minutes: {watching} watching + {driving} driving + {waiting} waiting = {total}, {start} to dusk"
   )
 }
 

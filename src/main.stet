@@ -1,4 +1,4 @@
-// bigday FOLDER --date DATE
+// bigday FOLDER --date DATE [--now TIME --at SITE]
 import cli
 import io
 import system
@@ -10,6 +10,7 @@ import ./itinerary { Itinerary }
 import ./omissions
 import ./page { Page }
 import ./plan { Plan }
+import ./replan { Request }
 
 // Plans one day's birding, from midnight to dusk, to find the most species. FOLDER has sites.csv,
 // checklists.csv, drives.csv and sun.csv, and tides.csv if any site is tidal.
@@ -18,14 +19,22 @@ data Options {
   date: time.Date,          // the big day, such as 2027-05-15
   season: SeasonDays = 21,  // use checklists within this many days of that date, in any year
   effort: Effort = 10,      // how long to search
-}
+  now: Text?,               // replan the rest of the day from this time, such as 09:30
+  at: Text?,                // the site that you're at then
+} where (now is none) == (at is none), "a replan needs both --now and --at"
 
 Options is cli.Cli {
-  folder as "FOLDER", date as "--date DATE", season as "--season DAYS"
+  folder as "FOLDER",
+  date as "--date DATE",
+  season as "--season DAYS",
+  now as "--now TIME",
+  at as "--at SITE"
 }
 
 type SeasonDays = Int where 0 <= it <= 366
 type Effort = Int where 1 <= it <= 1000
+
+fn Options.request(self) -> Request? { Request { time: try @now, site: try @at } }
 
 fn report(given: Inputs, effort: Effort) -> Text {
   forecast = Forecast(given.today, given.history, given.suns, given.tide_table)
@@ -39,9 +48,10 @@ fn report(given: Inputs, effort: Effort) -> Text {
 fn main() -> u8 {
   options = cli.read<Options>("bigday") catch e { return cli.report(e) }
   season = Season { big_day: options.date, days: options.season }
-  given = inputs.read_folder(options.folder.path(), season) catch e {
+  given = inputs.read_folder(options.folder.path(), season, options.request()) catch e {
     return match e {
       inputs.BadInput(bad) => io.report(1, "bigday: {system.unquoted_line(bad.message)}")
+      replan.BadOption(bad) => io.report(2, "bigday: {system.unquoted_line(bad.message)}")
       io.Error(reason) => io.report(2, "bigday: {reason}")
     }
   }

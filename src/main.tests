@@ -184,12 +184,13 @@ fn plan_from(
   checklist_rows: Str,
   drive_rows: Str = "",
   sun_rows: Str = "",
+  options: Str = "",
 ) -> CommandResult {
   write_file("day/sites.csv", "site,hours,nesting,tide\n{site_rows}")
   write_file("day/checklists.csv", "site,date,time,minutes,species\n{checklist_rows}")
   write_file("day/drives.csv", "from,to,minutes\n{drive_rows}")
   write_file("day/sun.csv", "date,sunrise,dusk\n{sun_rows}2027-05-15,05:40,20:35\n")
-  run_command("day --date 2027-05-15")
+  run_command("day --date 2027-05-15 {options}")
 }
 
 fn success(stdout: Str) -> CommandResult { CommandResult { exit_code: 0, stdout } }
@@ -365,5 +366,97 @@ test "a bird that was heard isn't a second species" with scenarios {
       1,
       "checklists.csv, line 3: species should be names with ; between them, and any count or remark in (parentheses) after the whole name, not \"Sora heard\"",
     )
+  })
+}
+
+test "a replan drives from where I am, round a nesting closure, to what I can reach"
+    with scenarios {
+  with_tool(() => {
+    planned = plan_from(
+      "Park,13:00-17:00\nSpit,always,Apr 1 to Aug 31\nFarm,always\nPoint,09:00-12:00\nIsland,always\n",
+      "Point,2026-05-15,11:00,60,Common Loon\n"
+        + "Island,2026-05-15,11:00,60,Razorbill; Atlantic Puffin; Arctic Tern\n",
+      drive_rows: "Park,Spit,5\nSpit,Point,5\nPark,Farm,20\nFarm,Point,25\n",
+      options: "--now 10:15 --at park",
+    )
+    expect planned == success("""
+      Big day: Saturday 15 May 2027
+      Sunrise 05:40, dusk 20:35
+      Now: 10:15 at Park, with 0 species found
+      Expected: 0.7 species, judging by 2 checklists
+
+      Each bird has the chance that this stop is where you first find it.
+      A * marks one that hangs on that visit.
+
+      10:15-11:00    45 min  Drive to Point via Farm
+      11:00-12:00    60 min  Stop 1: Point
+                   +0.7 species, 0.7 so far
+                   *Common Loon 66%
+      12:00-20:35   515 min  Wait
+
+      Minutes: 60 watching + 45 driving + 515 waiting = 620, 10:15 to dusk
+
+      Species that hang on a single visit, with their chance for the whole day
+        Stop 1: Point, 11:00-12:00
+          Common Loon 66%
+
+      Left out
+        Closed to protect nesting birds:
+          Spit
+        No checklists for this time of year:
+          Park, Farm
+        No drives that join them to this route:
+          Island
+
+      """)
+  })
+}
+
+fn replan_with(options: Str) -> CommandResult {
+  plan_from(
+    "Marsh,07:00-09:30\nSpit,always,Apr 1 to Aug 31\nQuarry,closed\nIsland,always\n",
+    "Marsh,2026-05-15,08:00,60,Sora\nIsland,2026-05-15,11:00,60,Razorbill\n",
+    drive_rows: "Marsh,Spit,5\n",
+    options: options,
+  )
+}
+
+test "a replan with no stop is one wait, and still says what I can't reach" with scenarios {
+  with_tool(() => {
+    printed =
+      replan_with("--at Marsh --now {each("20:34", "8:34PM", "'8:34 pm'", "' 20:34 '")}").stdout
+    expect printed.contains("\n\n20:34-20:35     1 min  Wait\n\n")
+    expect printed.contains(" + 1 waiting = 1, 20:34 to dusk\n")
+    expect printed.ends_with("  No drives that join them to this route:\n    Island\n")
+    expect replan_with("--at Marsh --now 00:00").stdout.contains(" = 1235, 00:00 to dusk\n")
+  })
+}
+
+test "a replan needs a plain time before dusk" with scenarios {
+  with_tool(() => {
+    expect replan_with("--at Marsh --now {each("20:35", "24:00", "9:00pm")}")
+      == refusal(2, "--now has to be before dusk, which is at 20:35")
+    time = each("9:30", "0:05", "930", "sunrise")
+    expect replan_with("--at Marsh --now {time}")
+      == refusal(2, "--now should be a time such as 09:30, 21:30 or 9:30 PM, not \"{time}\"")
+  })
+}
+
+test "a replan needs a site that I may be at" with scenarios {
+  with_tool(() => {
+    expect replan_with("--now 09:30 --at Mrash")
+      == refusal(2, "--at should be a site in sites.csv, not \"Mrash\"")
+    expect replan_with("--now 09:30 --at Spit")
+      == refusal(2, "--at can't be Spit, which is closed to protect nesting birds")
+    expect replan_with("--now 09:30 --at quarry")
+      == refusal(2, "--at can't be Quarry, which is closed all day")
+  })
+}
+
+test "--now and --at go together" with scenarios {
+  with_tool(() => {
+    refused = replan_with(each("--now 09:30", "--at Marsh"))
+    expect refused.exit_code == 2 and refused.stdout == ""
+    expect refused.stderr.contains("a replan needs both --now and --at")
   })
 }

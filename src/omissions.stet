@@ -34,11 +34,12 @@ fn site_omissions(given: Inputs, forecast: Forecast, stops: [Stop]) -> List<Omis
     }
   }
 
+  origin = today.start_site() else stops.first()?.site
   var untried = List<Text>(), cut_off = List<Text>()
   for i, site in today.sites {
     if forecast.outlooks[i].checklist_count == 0 {
       untried.push(site.name)
-    } else if stops.first() is some(first) and today.roads.minutes(first.site, i) is none {
+    } else if origin is some(from) and today.roads.minutes(from, i) is none {
       cut_off.push(site.name)
     }
   }

@@ -84,7 +84,7 @@ fn parse_hours(text: Str, today: Sun) -> List<Span>? {
     (opens, some(closes)) = range.cut('-') else return none
     start = try parse_bound(opens.trim(), today)
     end = try parse_bound(closes.trim(), today)
-    if may_open_after_noon(opens.trim(), closes.trim()) or has_bare_hour(closes.trim()) {
+    if may_open_after_noon(opens.trim(), closes.trim()) or clock.has_bare_hour(closes.trim()) {
       return none
     }
 
@@ -99,9 +99,6 @@ fn parse_hours(text: Str, today: Sun) -> List<Span>? {
   without_overlaps(hours)
 }
 
-// With no AM or PM, it takes two digits to show a 24-hour clock, so 8:00 may be the evening.
-fn has_bare_hour(time: Str) -> Bool { time.find(':') == 1 and not time.ends_with("m") }
-
 // 1:00-5:00 PM, 1:00-10:00 and 1:00-dusk may well mean the afternoon, and read as written they
 // would open the site at night.
 fn may_open_after_noon(opens: Str, closes: Str) -> Bool {
@@ -109,7 +106,7 @@ fn may_open_after_noon(opens: Str, closes: Str) -> Bool {
   if clock.parse(opens) == later { return false }
   if closes.ends_with("pm") { return clock.parse(closes) is some(end) and later < end }
 
-  has_bare_hour(opens)
+  clock.has_bare_hour(opens)
     and (closes == "dusk" or (clock.parse("{closes} pm") is some(end) and later < end))
 }
 
