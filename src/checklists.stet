@@ -32,6 +32,11 @@ pub table SkipReason | words: Str {
 // The days of any year that are within `days` of the big day.
 pub data Season { big_day: Date, days: Int }
 
+// The second of each is eBird's.
+pub const site_headings = ["site", "location"]
+pub const minutes_headings = ["minutes", "duration (min)"]
+pub const species_headings = ["species", "common name"]
+
 pub fn parse(text: Str, all_sites: [Site], season: Season) -> History {
   // No species is listed twice, under names that differ only in what spelling_key ignores.
   claim if succeeds {
@@ -43,11 +48,11 @@ pub fn parse(text: Str, all_sites: [Site], season: Season) -> History {
   }
 
   var rows = Sheet(text)
-  site_column = rows.column(["site", "location"])
+  site_column = rows.column(site_headings)
   date_column = rows.column(["date"])
   time_column = rows.column(["time"])
-  minutes_column = rows.column(["minutes", "duration (min)"])
-  species_column = rows.column(["species", "common name"])
+  minutes_column = rows.column(minutes_headings)
+  species_column = rows.column(species_headings)
   complete_column = rows.optional_column(["all obs reported"])
   count_column = rows.optional_column(["count"])
 

@@ -2,6 +2,7 @@
 import io
 import ./checklists { History, Season }
 import ./day { Day }
+import ./progress { Progress }
 import ./replan { Request }
 import ./roads
 import ./sheet
@@ -15,6 +16,7 @@ pub data Inputs {
   suns: SunTable,
   tide_table: TideTable,
   history: History,
+  progress: Progress,
 }
 
 // Something that's wrong in a file, or missing from it.
@@ -43,7 +45,20 @@ pub fn read_folder(folder: Path, season: Season, request: Request?) -> Inputs {
   }
 
   history = parse_file(folder, "checklists.csv", text => checklists.parse(text, all_sites, season))
-  Inputs { today, all_sites, suns, tide_table, history }
+  so_far = read_progress(folder, today, all_sites, history)
+  Inputs { today, all_sites, suns, tide_table, history, progress: so_far }
+}
+
+// Only a replan reads today.csv.
+fn read_progress(folder: Path, today: Day, all_sites: [Site], history: History) -> Progress {
+  now = today.now else return Progress {}
+  parse_file(
+    folder,
+    "today.csv",
+    text => progress.parse(text, all_sites, history, now.time),
+  ) catch io.Error { reason: :missing, .. } {
+    Progress {}
+  }
 }
 
 fn parse_file<T: Owned>(folder: Path, name: Str, parse: fn(Str) -> T fails sheet.Mistake) -> T {

@@ -460,3 +460,42 @@ test "--now and --at go together" with scenarios {
     expect refused.stderr.contains("a replan needs both --now and --at")
   })
 }
+
+fn write_today(rows: Str) {
+  write_file("day/today.csv", "site,time,minutes,species\n{rows}")
+}
+
+fn plan_woods_or_pond(options: Str) -> CommandResult {
+  plan_from(
+    "Marsh,07:00-09:30\nWoods,10:00-10:45\nPond,10:00-10:45\n",
+    "Marsh,2026-05-15,08:00,60,Sora\n"
+      + "Woods,2026-05-15,10:00,45,Ovenbird; Wood Thrush; Veery\n"
+      + "Pond,2026-05-15,10:00,45,Mallard; Osprey\n",
+    drive_rows: "Marsh,Woods,20\nMarsh,Pond,25\n",
+    options: options,
+  )
+}
+
+test "a mistake in today.csv is reported, and nothing is planned" with scenarios {
+  with_tool(() => {
+    write_today("Marsh,08:00,91,Sora\n")
+    expect plan_woods_or_pond("--now 09:30 --at Marsh")
+      == refusal(1, "today.csv, line 2: this visit ends after --now, which is 09:30")
+    write_today("Marsh,08:00,90,Soras\n")
+    expect plan_woods_or_pond("--now 09:30 --at Marsh") == refusal(
+      1,
+      "today.csv, line 2: \"Soras\" would count Sora twice (give each species one name, and put ; between them)",
+    )
+    write_today("Marsh,08:00,90,Sora\nPond,07:30,31,\n")
+    expect plan_woods_or_pond("--now 09:30 --at Marsh")
+      == refusal(1, "today.csv, line 3: this visit overlaps the one on line 2")
+  })
+}
+
+test "without --now, today.csv isn't read" with scenarios {
+  with_tool(() => {
+    whole_day = plan_woods_or_pond("")
+    write_today(each("Marsh,08:00,90,Ovenbird; Veery; Merlin; gull sp.\n", "Mrash,,,Soras\n"))
+    expect whole_day.exit_code == 0 and plan_woods_or_pond("") == whole_day
+  })
+}

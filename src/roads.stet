@@ -2,8 +2,8 @@
 part proofs/roads
 
 import ./clock { Minutes, minutes_per_day }
-import ./sheet { Column, Sheet }
-import ./sites { Key, Site }
+import ./sheet { Sheet }
+import ./sites { Key, Site, known_site }
 
 // The drives that the birder listed, each from one site to another.
 pub type Drives = Map<(Key, Key), Minutes>
@@ -25,12 +25,6 @@ pub fn parse(text: Str, all_sites: [Site]) -> Drives {
   }
 
   drives
-}
-
-fn known_site(rows: Sheet, column: Column, known: Set<Key>) -> Key {
-  key = sites.key_of(rows.cell(column))
-  if not known.has(key) { fail rows.bad_cell(column, "a site in sites.csv") }
-  key
 }
 
 // The way from one site to another. `next` is the first site that it reaches.

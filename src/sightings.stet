@@ -3,12 +3,13 @@ import ./sheet { Column, Sheet }
 import ./species { Register }
 
 pub type Reader {
-  pub readonly register: Register = Register(),
+  pub readonly register: Register,
   pub readonly uncounted_names: Set<Text> = Set(),
-  first_lines: Map<Text, Int> = Map(),  // where each name in the register first came up
+  first_lines: Map<Text, Int> = Map(),  // where each name that this file added first came up
 }
 
-pub fn Reader.new() -> Reader { Reader {} }
+// For today.csv, `register` has the checklists' species, so that the rules hold across both files.
+pub fn Reader.new(take register: Register = Register()) -> Reader { Reader { register } }
 
 // Adds the species that were found in the current row to `found`, by their numbers in the register.
 pub fn Reader.read_row(
@@ -42,9 +43,12 @@ pub fn Reader.read_row(
 pub fn Reader.refuse_doubles(self) {
   for name in @register.names {
     other = @register.species_within(name) else continue
+    source = if @first_lines.has(name) { "" } else { " in checklists.csv" }
     fail sheet.Mistake {
-      line: @first_lines.get(name) else panic("each name came from a row"),
-      message: "\"{name}\" would count {other} twice (give each species one name, and put ; between them)",
+      line: @first_lines.get(name)
+        else @first_lines.get(other)
+        else panic("the checklists had no doubles"),
+      message: "\"{name}\"{source} would count {other} twice (give each species one name, and put ; between them)",
     }
   }
 }

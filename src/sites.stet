@@ -2,7 +2,7 @@
 import unicode
 import ./clock { Minutes, Span }
 import ./nesting
-import ./sheet { Sheet }
+import ./sheet { Column, Sheet }
 import ./sun { Sun }
 import ./tides
 
@@ -31,6 +31,13 @@ pub fn key_of(name: Str) -> Key {
 }
 
 pub fn Site.key(self) -> Key { key_of(@name) }
+
+// Reads a cell of another file that has to name a site.
+pub fn known_site(rows: Sheet, column: Column, known: Set<Key>) -> Key {
+  key = key_of(rows.cell(column))
+  if not known.has(key) { fail rows.bad_cell(column, "a site in sites.csv") }
+  key
+}
 
 pub fn parse(text: Str, today: Sun) -> List<Site> {
   // A closed site can't come back as an open one with the same name.
