@@ -7,6 +7,7 @@ import ./checklists { Checklist, History }
 import ./clock { Minutes, Span }
 import ./conditions { Conditions }
 import ./day { Day }
+import ./progress { Progress }
 import ./sites { Key, Site }
 import ./sun { SunTable }
 import ./tides { TideTable }
@@ -23,14 +24,15 @@ const doubt = 0.5
 // one. It doesn't grow with their number, as a hundred dawns say no more about noon than ten do.
 const off_hour_evidence = 0.15
 
-// `outlooks` has one for each of the day's sites.
-pub data Forecast { species: List<Text>, outlooks: List<Outlook> }
+// `found` has the positions of the species that the birder has already found, and `outlooks` has
+// one for each of the day's sites.
+pub data Forecast { species: List<Text>, found: Set<Size>, outlooks: List<Outlook> }
 
 // What one site offers. The two tables have a row for each slot, with a cell for each of `species`.
 pub type Outlook {
   pub readonly checklist_count: Size,
   pub readonly species: List<Size>,  // These are positions in the forecast's `species`.
-  pub readonly worthwhile: Span?,    // It offers nothing outside this span.
+  pub readonly worthwhile: Span?,    // From now on, it offers nothing outside this span.
   odds_per_minute: List<F64>,
   odds_since_midnight: List<F64>,
 }
@@ -53,21 +55,24 @@ pub fn Forecast.new(
   history: History,
   suns: SunTable,
   tide_table: TideTable,
+  so_far: Progress,
 ) -> Forecast {
-  claim result.species == history.species.names and result.outlooks.size == today.sites.size
+  claim result.species == history.species.names + so_far.new_species
+  claim result.found == so_far.found and result.outlooks.size == today.sites.size
 
-  // A site offers the birds on its own checklists, and no others.
+  // A site offers the birds on its own checklists that are still to be found, and no others.
   claim every i, site in today.sites {
     every number: Size {
-      result.outlooks[i].species.has(number) == is_on_record(history, site.key(), number)
+      result.outlooks[i].species.has(number)
+        == (is_on_record(history, site.key(), number) and not so_far.found.has(number))
     }
   }
 
   by_site = group_by_site(history.checklists)
   outlooks = today.sites.map(
-    site => outlook_for(site, by_site.get(site.key()) else [], today, suns, tide_table)
+    site => outlook_for(site, by_site.get(site.key()) else [], today, suns, tide_table, so_far)
   )
-  Forecast { species: history.species.names, outlooks }
+  Forecast { species: history.species.names + so_far.new_species, found: so_far.found, outlooks }
 }
 
 fn group_by_site(all: [Checklist]) -> Map<Key, List<Checklist>> {
@@ -93,20 +98,25 @@ fn outlook_for(
   today: Day,
   suns: SunTable,
   tide_table: TideTable,
+  so_far: Progress,
 ) -> Outlook {
   claim every number: Size {
-    result.species.has(number) == any checklist in its_checklists { checklist.found.has(number) }
+    result.species.has(number)
+      == (not so_far.found.has(number)
+        and any checklist in its_checklists { checklist.found.has(number) })
   }
 
   var positions = Map<Size, Size>(), evidence = List<Evidence>()
   for i, checklist in its_checklists {
     invariant every number: Size {
-      positions.has(number) == any earlier in its_checklists[..i] { earlier.found.has(number) }
+      positions.has(number)
+        == (not so_far.found.has(number)
+          and any earlier in its_checklists[..i] { earlier.found.has(number) })
     }
 
     evidence.push(Evidence {
       conditions: conditions.during(checklist.outing, site, suns, tide_table),
-      found: positions_of(checklist.found, edit positions),
+      found: positions_of(checklist.found.difference(so_far.found), edit positions),
     })
   }
 
@@ -115,7 +125,7 @@ fn outlook_for(
     estimate_odds_per_minute(evidence, positions.size, now)
   })
 
-  Outlook(evidence.size, positions.keys(), slots)
+  Outlook(evidence.size, positions.keys(), slots, today.start_time())
 }
 
 // A species that's new to the site gets the next position.
@@ -167,7 +177,12 @@ fn estimate_odds_per_minute(
   rates
 }
 
-fn Outlook.new(checklist_count: Size, take species: List<Size>, slots: [List<F64>]) -> Outlook {
+fn Outlook.new(
+  checklist_count: Size,
+  take species: List<Size>,
+  slots: [List<F64>],
+  start: Minutes,
+) -> Outlook {
   proved require every i, number in species {
     every j in 0..i { species[j] != number }
   }
@@ -185,14 +200,14 @@ fn Outlook.new(checklist_count: Size, take species: List<Size>, slots: [List<F64
   Outlook {
     checklist_count,
     species,
-    worthwhile: worthwhile_span(slots[..slot_count - 1]),
+    worthwhile: worthwhile_span(slots[..slot_count - 1], start / slot_minutes),
     odds_per_minute,
     odds_since_midnight,
   }
 }
 
-fn worthwhile_span(slots: [List<F64>]) -> Span? {
-  first = try slots.find_where(rates => rates.any(rate => rate > 0.0))
+fn worthwhile_span(slots: [List<F64>], current: Size) -> Span? {
+  first = current + try slots[current..].find_where(rates => rates.any(rate => rate > 0.0))
   last = try slots.find_last_where(rates => rates.any(rate => rate > 0.0))
   Span { start: first * slot_minutes, end: (last + 1) * slot_minutes }
 }

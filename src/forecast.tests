@@ -1,4 +1,4 @@
-import ./helpers { bird_name, forecast_for, may_day, span, yearly }
+import ./helpers { bird_name, forecast_for, may_day, rest_of, span, yearly }
 import ./sun { Sun }
 
 // The chance of a bird on these visits to a site, in whole percent.
@@ -49,6 +49,20 @@ test "a mudflat is good at its tide, though the lists are from another hour" {
   forecast = forecast_for(may_day("flats,always,,low\n"), yearly(20, "flats", "11:45", "Dunlin"))
   expect percent(forecast, "Dunlin", [span("08:45", "09:15")]) > 60.0
   expect percent(forecast, "Dunlin", [span("14:45", "15:15")]) == 0.0
+}
+
+test "a replan's site is worthwhile only for the birds and the hours that are left" {
+  rows = "marsh,2026-05-15,02:00,30,Owl\nmarsh,2026-05-15,04:45,45,Rail\nmarsh,2026-05-15,19:45,45,Nightjar\n"
+  (time, found, left) = each(
+    ("01:00", "", span("01:00", "20:30")),
+    ("01:00", "Owl", span("04:45", "20:30")),
+    ("05:29", "Nightjar", span("05:15", "05:30")),
+    ("05:30", "", span("19:45", "20:30")),
+  )
+  today = rest_of(may_day("marsh,always\n"), time, "marsh")
+  expect forecast_for(today, rows, today_rows: ",,,{found}\n").outlooks[0].worthwhile == left
+  expect forecast_for(today, rows, today_rows: ",,,Owl; Rail; Nightjar\n").outlooks[0].worthwhile
+    is none
 }
 
 test "a site offers just the birds on its own checklists" (

@@ -3,6 +3,7 @@ import ./checklists
 import ./clock { Minutes, Span }
 import ./day { Day, Now }
 import ./forecast { Forecast }
+import ./progress { Progress }
 import ./roads
 import ./sites
 import ./sun { Sun }
@@ -29,15 +30,26 @@ pub fn rest_of(take today: Day, time: Str, site: Str) -> Day {
   today
 }
 
-// The forecast from these rows of checklists.csv, and any more of sun.csv.
+// The forecast from these rows of checklists.csv, any more of sun.csv, and those of today.csv.
 // Low tide is at 09:00, and high tide at 15:00.
-pub fn forecast_for(today: Day, checklist_rows: Str, sun_rows: Str = "") -> Forecast {
+pub fn forecast_for(
+  today: Day,
+  checklist_rows: Str,
+  sun_rows: Str = "",
+  today_rows: Str = "",
+) -> Forecast {
   season = checklists.Season { big_day: today.date, days: 21 }
   history =
     checklists.parse("site,date,time,minutes,species\n{checklist_rows}", today.sites, season)
   suns = sun.parse("date,sunrise,dusk\n2027-05-15,06:00,20:00\n{sun_rows}")
   tide_table = tides.parse("date,time,tide\n2027-05-15,09:00,low\n2027-05-15,15:00,high\n")
-  Forecast(today, history, suns, tide_table)
+  so_far = if today.now is some(now) {
+    progress.parse("site,time,minutes,species\n{today_rows}", today.sites, history, now.time)
+  } else {
+    Progress {}
+  }
+
+  Forecast(today, history, suns, tide_table, so_far)
 }
 
 // Rows of checklists.csv for the same half hour on 15 May, in `count` years up to 2026.

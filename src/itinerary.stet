@@ -50,7 +50,7 @@ fn Itinerary.write_heading(self, edit page: Page) {
 
   if @today.now is some(now) {
     page.line(
-      "Now: {clock.format(now.time)} at {@today.sites[now.site].name}, with 0 species found"
+      "Now: {clock.format(now.time)} at {@today.sites[now.site].name}, with {@forecast.found.size} species found"
     )
   }
 
@@ -89,7 +89,7 @@ fn Itinerary.write_details(self, i: Size, hanging: [Bird], edit page: Page) {
 }
 
 fn Itinerary.tenths_after(self, stop_count: Size) -> Int {
-  var total = 0
+  var total = tally.expected_at_start(@plan.tallies)
   for i in 0..stop_count { total += tally.expected_at(@plan.tallies, i) }
   in_tenths(total)
 }

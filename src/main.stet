@@ -37,7 +37,7 @@ type Effort = Int where 1 <= it <= 1000
 fn Options.request(self) -> Request? { Request { time: try @now, site: try @at } }
 
 fn report(given: Inputs, effort: Effort) -> Text {
-  forecast = Forecast(given.today, given.history, given.suns, given.tide_table)
+  forecast = Forecast(given.today, given.history, given.suns, given.tide_table, given.progress)
   plan = Plan(given.today, forecast, effort)
   var page = Page()
   Itinerary { today: given.today, tide_table: given.tide_table, forecast, plan }.write(edit page)

@@ -499,3 +499,32 @@ test "without --now, today.csv isn't read" with scenarios {
     expect whole_day.exit_code == 0 and plan_woods_or_pond("") == whole_day
   })
 }
+
+test "the birds that I've found count one each, and aren't worth a stop" with scenarios {
+  with_tool(() => {
+    write_today("Marsh,08:00,90,Sora; Ovenbird (2 heard)\nMarsh,08:00,90,Veery\n")
+    expect plan_woods_or_pond("--now 09:30 --at Marsh") == success("""
+      Big day: Saturday 15 May 2027
+      Sunrise 05:40, dusk 20:35
+      Now: 09:30 at Marsh, with 3 species found
+      Expected: 4.3 species, judging by 3 checklists
+
+      Each bird has the chance that this stop is where you first find it.
+      A * marks one that hangs on that visit.
+
+      09:30-09:55    25 min  Drive to Pond
+      09:55-10:00     5 min  Wait
+      10:00-10:45    45 min  Stop 1: Pond
+                   +1.3 species, 4.3 so far
+                   *Mallard 66%, *Osprey 66%
+      10:45-20:35   590 min  Wait
+
+      Minutes: 45 watching + 25 driving + 595 waiting = 665, 09:30 to dusk
+
+      Species that hang on a single visit, with their chance for the whole day
+        Stop 1: Pond, 10:00-10:45
+          Mallard 66%, Osprey 66%
+
+      """)
+  })
+}

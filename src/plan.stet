@@ -3,6 +3,7 @@ import ./checklists { History }
 import ./day { Day }
 import ./forecast { Forecast }
 import ./nesting
+import ./progress { Progress }
 import ./prospects
 import ./roads
 import ./route { Stop }
@@ -92,10 +93,11 @@ pub proof fn promises_are_on_record(
   history: History,
   suns: SunTable,
   tide_table: TideTable,
+  so_far: Progress,
   effort: Size,
   i: Size,
 ) {
-  claim if Forecast(today, history, suns, tide_table) returns outlook
+  claim if Forecast(today, history, suns, tide_table, so_far) returns outlook
       and Plan(today, outlook, effort) returns plan
       and i < plan.stops.size {
     site = today.sites[plan.stops[i].site].key()

@@ -31,16 +31,22 @@ spec fn chance_at(forecast: Forecast, stop: Stop, earlier: [Stop], species: Int)
 }
 
 // Each species has a tally, in which each stop gains its own chance times the part that the stops
-// before it missed.
+// before it missed. One that the birder has already found is certain from the start.
 pub spec fn are_tallies_of(forecast: Forecast, stops: [Stop], tallies: [Tally]) -> Bool {
-  tallies.size == forecast.species.size
-    and every species, each in tallies { is_tally_of(forecast, stops, species, each.gains) }
+  tallies.size == forecast.species.size and every species, each in tallies {
+    each.at_start == chance_at_start(forecast, species)
+      and is_tally_of(forecast, stops, species, each.gains)
+  }
 }
 
-spec fn is_tally_of(forecast: Forecast, stops: [Stop], species: Int, gains: [Chance]) -> Bool {
+spec fn chance_at_start(forecast: Forecast, species: Size) -> Chance {
+  if forecast.found.has(species) { certain } else { 0 }
+}
+
+spec fn is_tally_of(forecast: Forecast, stops: [Stop], species: Size, gains: [Chance]) -> Bool {
   gains.size == stops.size and every i, stop in stops {
-    gains[i]
-      == (certain - gains[..i].sum()) * chance_at(forecast, stop, stops[..i], species) / certain
+    missed = certain - chance_at_start(forecast, species) - gains[..i].sum()
+    gains[i] == missed * chance_at(forecast, stop, stops[..i], species) / certain
   }
 }
 
@@ -62,7 +68,7 @@ pub fn tallies_of(forecast: Forecast, stops: [Stop]) -> List<Tally> {
     every i, stop in stops { each.gains[i] == 0 or is_offered(forecast, stop, species) }
   }
 
-  var tallies = List.filled(forecast.species.size, Tally())
+  var tallies = List.filled_by(forecast.species.size, species => Tally(forecast.found.has(species)))
   for i in 0..stops.size {
     invariant are_tallies_of(forecast, stops[..i], tallies)
 
@@ -99,7 +105,8 @@ proof fn one_more_stop(
   require i < stops.size and is_tally_of(forecast, stops[..i], species, before)
   require after.size == i + 1 and after[..i] == before
   require after[i]
-    == (certain - before.sum()) * chance_at(forecast, stops[i], stops[..i], species) / certain
+    == (certain - chance_at_start(forecast, species) - before.sum())
+      * chance_at(forecast, stops[i], stops[..i], species) / certain
   claim is_tally_of(forecast, stops[..i + 1], species, after)
 }
 

@@ -70,8 +70,9 @@ fn cost_of(stops: [Stop]) -> F64 {
   F64(stops.size) * cost_per_stop + F64(stops.sum(stop => Int(stop.drive))) * cost_per_minute_driven
 }
 
-// Gives the same total as the tallies in prospects.stet, but faster, and without each stop's share.
-// The lists are only working space. A species is missed on one day in `missed_one_in`.
+// Gives the same total as the tallies in prospects.stet, but faster, and without each stop's share
+// or the birds that are already found. The lists are only working space. A species is missed on one
+// day in `missed_one_in`.
 type Scorer { missed_one_in: List<F64>, site_odds: List<F64> }
 
 fn Scorer.new(forecast: Forecast) -> Scorer {

@@ -12,6 +12,14 @@ test "a bird that's certain at the first stop is worth nothing later" {
   expect tally_of([certain, certain, 900_000]).gains == [certain, 0, 0]
 }
 
+test "a bird that's been found counts one, and no stop adds to it" (chances: List<Chance>) {
+  var tally = Tally(is_found: true)
+  for chance in chances { tally.add_stop(chance) }
+  expect tally.gains.all(gain => gain == 0)
+  expect expected_at_start([tally, tally_of(chances)]) == certain
+  expect expected_total([tally]) == certain
+}
+
 test "the stops' shares make up the total" {
   tallies = [tally_of([500_000, 500_000]), tally_of([0, 200_000])]
   expect expected_at(tallies, 0) == 500_000
