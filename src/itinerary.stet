@@ -139,6 +139,14 @@ fn Itinerary.write_hanging(self, hanging: [List<Bird>], edit page: Page) {
   }
 }
 
+// There's no list of real species, so a slip in today.csv would quietly count as another bird.
+pub fn write_new_species(names: [Text], edit page: Page) {
+  if names.is_empty() { return }
+  page.line()
+  page.line("New today (check the spelling)")
+  page.list(2, names)
+}
+
 fn Itinerary.site_name(self, stop: Size) -> Str { @today.sites[@plan.stops[stop].site].name }
 
 fn Itinerary.with_chance(self, bird: Bird) -> Text {

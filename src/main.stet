@@ -41,6 +41,7 @@ fn report(given: Inputs, effort: Effort) -> Text {
   plan = Plan(given.today, forecast, effort)
   var page = Page()
   Itinerary { today: given.today, tide_table: given.tide_table, forecast, plan }.write(edit page)
+  itinerary.write_new_species(given.progress.new_species, edit page)
   omissions.write(given, forecast, plan.stops, edit page)
   page.text
 }

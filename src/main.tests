@@ -528,3 +528,60 @@ test "the birds that I've found count one each, and aren't worth a stop" with sc
       """)
   })
 }
+
+test "a bird that's on no checklist counts once, and is named as new" with scenarios {
+  with_tool(() => {
+    write_today(
+      ",,,Wild Turkey (3); sora; gull sp.\n"
+        + "Marsh,08:00,60,Sora; Red winged Blackbird; Merlin; wild turkey\n"
+    )
+    planned = plan_from(
+      "Marsh,07:00-15:00\n",
+      "Marsh,2026-05-15,08:00,60,Sora; Red-winged Blackbird\n",
+      options: "--now '2:00 PM' --at Marsh",
+    )
+    expect planned == success("""
+      Big day: Saturday 15 May 2027
+      Sunrise 05:40, dusk 20:35
+      Now: 14:00 at Marsh, with 4 species found
+      Expected: 4.0 species, judging by 1 checklist
+
+      Each bird has the chance that this stop is where you first find it.
+      A * marks one that hangs on that visit.
+
+      14:00-20:35   395 min  Wait
+
+      Minutes: 0 watching + 0 driving + 395 waiting = 395, 14:00 to dusk
+
+      No species hangs on a single visit.
+
+      New today (check the spelling)
+        Wild Turkey, Merlin
+
+      Left out
+        Not counted as species:
+          gull sp.
+
+      """)
+  })
+}
+
+test "a long list hides no new bird, and none that I doubted today" with scenarios {
+  with_tool(() => {
+    write_today(",,,A; B; C; D; E; F; G; H; I; Sora (?)\n")
+    planned = plan_from(
+      "Marsh,always\n",
+      "Marsh,2026-05-15,08:00,60,J?; K?; L?; M?; N?; O?; P?; Q?; R?\n",
+      options: "--now 09:30 --at Marsh",
+    )
+    expect planned.stdout.cut_text("No species hangs on a single visit.\n\n").1 == """
+      New today (check the spelling)
+        A, B, C, D, E, F, G, H, I
+
+      Left out
+        Not counted as species:
+          J?, K?, L?, M?, N?, O?, P?, Sora (?), and 2 more
+
+      """
+  })
+}

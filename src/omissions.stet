@@ -3,6 +3,7 @@ import ./checklists { SkipReason }
 import ./forecast { Forecast }
 import ./inputs { Inputs }
 import ./page { Page }
+import ./progress { Progress }
 import ./route { Stop }
 
 // A lifetime's export has hundreds of these, so only the first few are named.
@@ -11,7 +12,7 @@ const most_examples = 8
 data Omission { heading: Text, items: List<Text> }
 
 pub fn write(given: Inputs, forecast: Forecast, stops: [Stop], edit page: Page) {
-  all = site_omissions(given, forecast, stops) + checklist_omissions(given.history)
+  all = site_omissions(given, forecast, stops) + checklist_omissions(given.history, given.progress)
   if all.all(omission => omission.items.is_empty()) { return }
 
   page.line()
@@ -52,24 +53,33 @@ fn site_omissions(given: Inputs, forecast: Forecast, stops: [Stop]) -> List<Omis
   ]
 }
 
-fn checklist_omissions(history: checklists.History) -> List<Omission> {
+fn checklist_omissions(history: checklists.History, so_far: Progress) -> List<Omission> {
   skipped = SkipReason.all.filter_map(reason => {
     history.skipped_rows.get(reason).map(count => "{count} {reason.words}")
   })
 
+  uncounted = history.uncounted_names.union(so_far.uncounted_names)
   [
     Omission { heading: "Rows of checklists.csv", items: skipped },
     Omission { heading: "Not in sites.csv", items: examples(history.unknown_sites) },
-    Omission { heading: "Not counted as species", items: examples(history.uncounted_names) },
+    Omission {
+      heading: "Not counted as species",
+      items: examples(uncounted, preferred: so_far.uncounted_names),
+    },
   ]
 }
 
-fn examples(names: Set<Text>) -> List<Text> {
+// If there isn't room for all the names, those that are `preferred` get their places first.
+fn examples(names: Set<Text>, preferred: Set<Text> = Set()) -> List<Text> {
   var shown = names.keys()
   if shown.size <= most_examples { return shown }
-  shown.truncate(most_examples)
+  ranked = shown.sorted_by(name => not preferred.has(name))
+  shown.retain(name => ranked[..most_examples].has(name))
   shown.push("and {names.size - most_examples} more")
   shown
 }
 
 expect examples(Set.of(List.filled_by(10, i => "{i}"))).join(" ") == "0 1 2 3 4 5 6 7 and 2 more"
+
+expect examples(Set.of(List.filled_by(10, i => "{i}")), Set.of(["9", "2"])).join(" ")
+  == "0 1 2 3 4 5 6 9 and 2 more"
