@@ -31,8 +31,9 @@ pub data Forecast { species: List<Text>, found: Set<Size>, outlooks: List<Outloo
 // What one site offers. The two tables have a row for each slot, with a cell for each of `species`.
 pub type Outlook {
   pub readonly checklist_count: Size,
-  pub readonly species: List<Size>,  // These are positions in the forecast's `species`.
-  pub readonly worthwhile: Span?,    // From now on, it offers nothing outside this span.
+  pub readonly species: List<Size>,      // These are positions in the forecast's `species`.
+  pub readonly worthwhile: Span?,        // From now on, it offers nothing outside this span.
+  pub readonly visits_made: List<Span>,  // These missed all of `species` earlier today.
   odds_per_minute: List<F64>,
   odds_since_midnight: List<F64>,
 }
@@ -68,6 +69,11 @@ pub fn Forecast.new(
     }
   }
 
+  // Each of today's visits counts at its own site, and at no other.
+  claim every i, site in today.sites {
+    result.outlooks[i].visits_made == so_far.visits_to(site.key())
+  }
+
   by_site = group_by_site(history.checklists)
   outlooks = today.sites.map(
     site => outlook_for(site, by_site.get(site.key()) else [], today, suns, tide_table, so_far)
@@ -100,6 +106,7 @@ fn outlook_for(
   tide_table: TideTable,
   so_far: Progress,
 ) -> Outlook {
+  claim result.visits_made == so_far.visits_to(site.key())
   claim every number: Size {
     result.species.has(number)
       == (not so_far.found.has(number)
@@ -125,7 +132,7 @@ fn outlook_for(
     estimate_odds_per_minute(evidence, positions.size, now)
   })
 
-  Outlook(evidence.size, positions.keys(), slots, today.start_time())
+  Outlook(evidence.size, positions.keys(), slots, so_far.visits_to(site.key()), today.start_time())
 }
 
 // A species that's new to the site gets the next position.
@@ -181,6 +188,7 @@ fn Outlook.new(
   checklist_count: Size,
   take species: List<Size>,
   slots: [List<F64>],
+  visits_made: [Span],
   start: Minutes,
 ) -> Outlook {
   proved require every i, number in species {
@@ -188,6 +196,7 @@ fn Outlook.new(
   }
 
   claim result.species == old species and result.checklist_count == checklist_count
+  claim result.visits_made == visits_made
 
   var odds_per_minute = List<F64>(), odds_since_midnight = List<F64>()
   var so_far = List.filled(species.size, 0.0)
@@ -201,6 +210,7 @@ fn Outlook.new(
     checklist_count,
     species,
     worthwhile: worthwhile_span(slots[..slot_count - 1], start / slot_minutes),
+    visits_made,
     odds_per_minute,
     odds_since_midnight,
   }
@@ -221,6 +231,27 @@ spec fn Outlook.odds_by(self, position: Int, time: Minutes) -> F64 {
 
 pub spec fn Outlook.odds_during(self, position: Int, watch: Span) -> F64 {
   @odds_by(position, watch.end) - @odds_by(position, watch.start)
+}
+
+pub spec fn Outlook.odds_over(self, position: Int, visits: [Span]) -> F64 {
+  last = visits.last() else return 0.0
+  @odds_over(position, visits[..visits.size - 1]) + @odds_during(position, last)
+}
+
+// The odds that today's visits have built up in vain, for each of `species`.
+pub fn Outlook.spent_odds(self) -> List<F64> {
+  claim result.size == @species.size
+  claim every i, odds in result { identical(odds, @odds_over(i, @visits_made)) }
+
+  var spent = List.filled(@species.size, 0.0)
+  for at, visit in @visits_made {
+    invariant spent.size == @species.size
+    invariant every i, odds in spent { identical(odds, @odds_over(i, @visits_made[..at])) }
+
+    @add_odds(visit, edit spent)
+  }
+
+  spent
 }
 
 // Adds the odds that a visit builds up to `odds`, which has a cell for each of `species`.

@@ -585,3 +585,83 @@ test "a long list hides no new bird, and none that I doubted today" with scenari
       """
   })
 }
+
+test "staying on for a bird that I've missed here is worth less" with scenarios {
+  with_tool(() => {
+    write_today("Marsh,08:00,60,Mallard; Sora (?)\n")
+    planned = plan_from(
+      "Marsh,07:00-10:00\n",
+      "Marsh,2026-05-15,08:00,60,Sora; Mallard\n",
+      options: "--now 09:00 --at Marsh",
+    )
+    expect planned == success("""
+      Big day: Saturday 15 May 2027
+      Sunrise 05:40, dusk 20:35
+      Now: 09:00 at Marsh, with 1 species found
+      Expected: 1.3 species, judging by 1 checklist
+
+      Each bird has the chance that this stop is where you first find it.
+      A * marks one that hangs on that visit.
+
+      09:00-10:00    60 min  Stop 1: Marsh
+                   +0.3 species, 1.3 so far
+                   *Sora 33%
+      10:00-20:35   635 min  Wait
+
+      Minutes: 60 watching + 0 driving + 635 waiting = 695, 09:00 to dusk
+
+      Species that hang on a single visit, with their chance for the whole day
+        Stop 1: Marsh, 09:00-10:00
+          Sora 33%
+
+      Left out
+        Not counted as species:
+          Sora (?)
+
+      """)
+  })
+}
+
+test "a miss this morning counts at that site this evening, and not elsewhere" with scenarios {
+  with_tool(() => {
+    write_today("Marsh,07:00,60,Marsh Wren\n")
+    planned = plan_from(
+      "Marsh,07:00-08:00; 18:00-19:00\nPond,12:00-13:00\n",
+      "Marsh,2026-05-15,07:00,60,Sora; Green Heron; Marsh Wren\n"
+        + "Marsh,2025-05-15,18:00,60,Sora; Green Heron\n"
+        + "Pond,2026-05-15,12:00,60,Green Heron; Osprey\n",
+      drive_rows: "Marsh,Pond,15\n",
+      options: "--now '11:00 AM' --at Marsh",
+    )
+    expect planned == success("""
+      Big day: Saturday 15 May 2027
+      Sunrise 05:40, dusk 20:35
+      Now: 11:00 at Marsh, with 1 species found
+      Expected: 2.9 species, judging by 3 checklists
+
+      Each bird has the chance that this stop is where you first find it.
+      A * marks one that hangs on that visit.
+
+      11:00-11:15    15 min  Drive to Pond
+      11:15-12:00    45 min  Wait
+      12:00-13:00    60 min  Stop 1: Pond
+                   +1.3 species, 2.3 so far
+                   Green Heron 66%, *Osprey 66%
+      13:00-13:15    15 min  Drive to Marsh
+      13:15-18:00   285 min  Wait
+      18:00-19:00    60 min  Stop 2: Marsh
+                   +0.6 species, 2.9 so far
+                   *Sora 40%, Green Heron 14%
+      19:00-20:35    95 min  Wait
+
+      Minutes: 120 watching + 30 driving + 425 waiting = 575, 11:00 to dusk
+
+      Species that hang on a single visit, with their chance for the whole day
+        Stop 1: Pond, 12:00-13:00
+          Osprey 66%
+        Stop 2: Marsh, 18:00-19:00
+          Sora 40%
+
+      """)
+  })
+}

@@ -16,6 +16,10 @@ pub data Progress {
   uncounted_names: Set<Text> = Set(),
 }
 
+pub fn Progress.visits_to(self, site: Key) -> List<Span> {
+  @visits.filter(visit => visit.site == site).map(visit => visit.watch)
+}
+
 pub fn parse(text: Str, all_sites: [Site], history: History, now: Minutes) -> Progress {
   // No bird is listed twice across the two files, and each one that was found is listed.
   claim if succeeds {

@@ -13,9 +13,10 @@ const least_named_chance = certain / 100
 const least_target_gain = certain / 10
 const fewest_targets = 3
 
-// The odds that these stops have built up at one site, for one of its outlook's species.
+// The odds that today's visits and then these stops have built up at one site, for one of its
+// outlook's species.
 spec fn odds_from(stops: [Stop], site: Size, outlook: Outlook, position: Int) -> F64 {
-  last = stops.last() else return 0.0
+  last = stops.last() else return outlook.odds_over(position, outlook.visits_made)
   before = odds_from(stops[..stops.size - 1], site, outlook, position)
   if last.site == site { before + outlook.odds_during(position, last.watch) } else { before }
 }
@@ -117,7 +118,7 @@ fn chances_at(forecast: Forecast, stop: Stop, earlier: [Stop]) -> List<Chance> {
   claim every species, chance in result { chance == chance_at(forecast, stop, earlier, species) }
 
   outlook = forecast.outlooks[stop.site]
-  var spent = List.filled(outlook.species.size, 0.0), fresh = List.filled(outlook.species.size, 0.0)
+  var spent = outlook.spent_odds(), fresh = List.filled(outlook.species.size, 0.0)
   outlook.add_odds(stop.watch, edit fresh)
   for at, other in earlier {
     invariant every i, odds in spent {

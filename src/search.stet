@@ -71,14 +71,17 @@ fn cost_of(stops: [Stop]) -> F64 {
 }
 
 // Gives the same total as the tallies in prospects.stet, but faster, and without each stop's share
-// or the birds that are already found. The lists are only working space. A species is missed on one
-// day in `missed_one_in`.
-type Scorer { missed_one_in: List<F64>, site_odds: List<F64> }
+// or the birds that are already found. `spent_odds` is by site, and the other lists are only
+// working space. A species is missed on one day in `missed_one_in`.
+type Scorer { spent_odds: List<List<F64>>, missed_one_in: List<F64>, site_odds: List<F64> }
 
 fn Scorer.new(forecast: Forecast) -> Scorer {
+  // This leaves off the species that are new today, which would only slow each round.
+  species_count = 1 + (forecast.outlooks.filter_map(outlook => outlook.species.max()).max() else 0)
   Scorer {
-    missed_one_in: List.filled(forecast.species.size, 1.0),
-    site_odds: List.filled(forecast.species.size, 0.0),
+    spent_odds: forecast.outlooks.map(outlook => outlook.spent_odds()),
+    missed_one_in: List.filled(species_count, 1.0),
+    site_odds: List.filled(species_count, 0.0),
   }
 }
 
@@ -91,6 +94,12 @@ fn Scorer.expected_species(edit self, forecast: Forecast, stops: [Stop]) -> F64 
     odds.fill(0.0)
     for visit in stops[i..] {
       if visit.site == stop.site { outlook.add_odds(visit.watch, edit odds) }
+    }
+
+    // After odds of s have failed, odds of f have the chance f / (1 + s + f), just as f / (1 + s)
+    // would at a fresh site.
+    if not outlook.visits_made.is_empty() {
+      for position, spent in @spent_odds[stop.site] { odds[position] /= 1.0 + spent }
     }
 
     for position, species in outlook.species { @missed_one_in[species] *= 1.0 + odds[position] }

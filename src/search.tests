@@ -84,6 +84,9 @@ fn best_by_trying_all(today: Day, forecast: Forecast, stops: [Stop]) -> F64 {
       if last.site == site { continue }
       drive = today.roads.minutes(last.site, site) else continue
       start = max(start, last.watch.end + drive)
+    } else if today.now is some(now) {
+      drive = today.roads.minutes(now.site, site) else continue
+      start = max(start, now.time + drive)
     }
 
     for end in start + 10..=place.hours[0].end by 10 {
@@ -95,8 +98,9 @@ fn best_by_trying_all(today: Day, forecast: Forecast, stops: [Stop]) -> F64 {
   best
 }
 
-test "in a small world, the plan is as good as the best of all routes on a grid" {
-  var rng = random.new(u64(each(0..12))), site_rows = "", drive_rows = "", checklist_rows = ""
+// Returns a day of four sites that close by 07:40, and the rows of its checklists.csv.
+fn small_world(edit rng: random.Rng) -> (Day, Text) {
+  var site_rows = "", drive_rows = "", checklist_rows = ""
   for site in 0..4 {
     site_rows.add("{site},06:{rng.below(3)}0-07:{rng.between(1, 4)}0\n")
     for other in 0..site { drive_rows.add("{site},{other},{rng.between(1, 3)}0\n") }
@@ -106,10 +110,26 @@ test "in a small world, the plan is as good as the best of all routes on a grid"
     }
   }
 
-  today = may_day(site_rows, drive_rows)
+  (may_day(site_rows, drive_rows), checklist_rows)
+}
+
+test "in a small world, the plan is as good as the best of all routes on a grid" {
+  var rng = random.new(u64(each(0..12)))
+  (today, checklist_rows) = small_world(edit rng)
   forecast = forecast_for(today, checklist_rows)
   stops = best_stops(today, forecast)
   expect tallied_species(forecast, stops)
+    >= best_by_trying_all(today, forecast, []) - 4.0 * cost_per_stop
+}
+
+test "in a small world, a replan is as good as the best of all routes on a grid" {
+  var rng = random.new(u64(each(0..24)))
+  (whole_day, checklist_rows) = small_world(edit rng)
+  here = "{rng.below(4)}"
+  today = rest_of(whole_day, "06:{rng.between(1, 3)}0", here)
+  found = List.filled_by(3, _ => bird_name(rng.below(12))).join(";")
+  forecast = forecast_for(today, checklist_rows, today_rows: "{here},05:20,50,{found}\n")
+  expect tallied_species(forecast, best_stops(today, forecast))
     >= best_by_trying_all(today, forecast, []) - 4.0 * cost_per_stop
 }
 
@@ -135,6 +155,29 @@ test "the search's fast total is the one that's printed" (visits: List<(SiteNumb
 
   // A tally rounds by up to two millionths, for each of five species at each stop.
   expect (scorer.expected_species(forecast, stops) - tallied_species(forecast, stops)).abs()
+    <= 1e-5 * F64(stops.size)
+}
+
+test "in a replan, the search's fast total is what the printed one adds" (
+  visits: List<(SiteNumber, u8)>,
+) {
+  today = rest_of(may_day("a,always\nb,always,,low\nc,always\n", "a,b,10\nb,c,10\n"), "08:00", "c")
+  forecast = forecast_for(
+    today,
+    yearly(3, "a", "07:00", "A;B;C")
+      + yearly(4, "b", "09:00", "C;D;A")
+      + yearly(2, "c", "12:00", "E;A"),
+    today_rows: "a,06:00,30,B\nb,06:40,20,\na,07:10,30,F\n",
+  )
+  wishes = visits.map(((site, extra)) => Wish {
+    site,
+    stay: 5 + Int(extra),
+    during: span("0:00", "24:00"),
+  })
+
+  stops = route.lay_out(today, wishes)
+  var scorer = Scorer(forecast)
+  expect (2.0 + scorer.expected_species(forecast, stops) - tallied_species(forecast, stops)).abs()
     <= 1e-5 * F64(stops.size)
 }
 
