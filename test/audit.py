@@ -1,5 +1,5 @@
 #!/usr/bin/env python3
-"""Makes up counties, plans a day in each with $PROGRAM, and checks what's printed against the files."""
+"""Makes up counties, plans and replans a day in each with $PROGRAM, and checks what's printed against the files."""
 import collections
 import math
 import os
@@ -14,6 +14,10 @@ DATE = "2027-05-15"
 NESTING = {"no": False, "Mar 1 to May 14": False, "May 16 to Feb 1": False,
            "yes": True, "May 15 to Aug 1": True, "Nov 1 to May 15": True}
 Site = collections.namedtuple("Site", "hours is_nesting birds tide checklists")
+
+# Where a plan starts from. Each visit is a site, a start and an end.
+Start = collections.namedtuple("Start", "time site visits found")
+MIDNIGHT = Start(0, None, [], [])
 
 # The program rounds a chance down by up to two millionths at each stop.
 ROUNDING_PER_STOP = 2e-6
@@ -92,10 +96,28 @@ def make_county(folder, rng, site_count, checklist_count, species_count):
     return sites, drives, almanac
 
 
-def audit(printed, sites, drives, dusk):
+def make_morning(folder, rng, sites, now):
+    """Writes today.csv, with visits to any sites. Returns None if there's no site to replan from."""
+    open_sites = [name for name, site in sites.items() if not site.is_nesting]
+    if not open_sites:
+        return None
+    here = rng.choice(open_sites)
+    bounds = sorted(rng.sample(range(now + 1), min(now + 1, 12)))
+    visits = [(rng.choice([here, rng.choice(list(sites))]), start, end) for start, end in zip(bounds, bounds[1:])]
+    rows = [(f"{name},{clock(start)},{end - start}", bird)
+            for name, start, end in visits
+            for bird in [""] + [bird for bird in sorted(sites[name].birds) if rng.random() < 0.15]]
+    rows += [(",,", bird_name(rng.randrange(400))) for _ in range(3)]
+    rng.shuffle(rows)
+    with open(f"{folder}/today.csv", "w") as file:
+        file.write("site,time,minutes,species\n" + "".join(f"{visit},{bird}\n" for visit, bird in rows))
+    return Start(now, here, visits, list(dict.fromkeys(bird for _, bird in rows if bird)))
+
+
+def audit(printed, sites, drives, dusk, origin):
     lines = re.findall(r"^(\d\d:\d\d)-(\d\d:\d\d) +(\d+) min  (.*)\n((?: .*\n)*)", printed, re.M)
-    now, here, last_visit, tenths = 0, None, None, 0
-    spent, percents, offered = collections.Counter(), collections.defaultdict(list), set()
+    now, here, last_visit, tenths = origin.time, origin.site, None, 10 * len(origin.found)
+    spent, percents, offered = collections.Counter(), collections.defaultdict(list), set(origin.found)
     for start, end, minutes, what, details in lines:
         start, end, minutes = minutes_of(start), minutes_of(end), int(minutes)
         assert start == now and end == start + minutes and minutes > 0, what
@@ -119,11 +141,11 @@ def audit(printed, sites, drives, dusk):
             assert tenths == int(so_far.replace(".", "")), what
             offered |= sites[name].birds
             for bird, percent in re.findall(r"(Bird [a-j]+) >?(\d+)%", details):
-                assert bird in sites[name].birds, (what, bird)
+                assert bird in sites[name].birds and bird not in origin.found, (what, bird)
                 percents[bird].append(int(percent))
 
     assert now == dusk
-    assert f"{spent['Stop']} watching + {spent['Drive']} driving + {spent['Wait']} waiting = {dusk}," in printed
+    assert f"{spent['Stop']} watching + {spent['Drive']} driving + {spent['Wait']} waiting = {dusk - origin.time}," in printed
     assert f"Expected: {tenths // 10}.{tenths % 10} species" in printed
     assert tenths <= 10 * len(offered)
     for bird, shares in percents.items():
@@ -131,15 +153,29 @@ def audit(printed, sites, drives, dusk):
     return tenths / 10
 
 
-def audit_chances(printed, sites, almanac):
+def audit_found(printed, sites, origin):
+    assert f"Now: {clock(origin.time)} at {origin.site}, with {len(origin.found)} species found\nExpected" in printed
+    section = re.search(r"^New today .*\n((?:  .*\n)+)", printed, re.M)
+    new = [bird for bird in origin.found if not any(bird in site.birds for site in sites.values())]
+    assert re.findall(r"Bird [a-j]+", section[1] if section else "") == new
+
+
+def audit_chances(printed, sites, almanac, origin):
     """Works out every printed chance again, for the printed stops."""
     stops = re.findall(r"^(\S{5})-(\S{5}) +\d+ min  Stop \d+: (.*)\n((?: .*\n)*)", printed, re.M)
-    visits = [(name, model.odds_of_visit(almanac, sites[name].tide, sites[name].checklists,
-                                         minutes_of(start), minutes_of(end)))
-              for start, end, name, _ in stops]
-    whole_day, slack = model.chances(visits), ROUNDING_PER_STOP * len(stops)
+
+    def with_odds(name, start, end):
+        return name, model.odds_of_visit(almanac, sites[name].tide, sites[name].checklists, start, end)
+
+    visits = [with_odds(name, minutes_of(start), minutes_of(end)) for start, end, name, _ in stops]
+    failed = [with_odds(*visit) for visit in origin.visits]
+
+    def chances(route):
+        return model.chances(route, failed, origin.found)
+
+    whole_day, slack = chances(visits), ROUNDING_PER_STOP * len(stops)
     for i, (start, end, name, details) in enumerate(stops):
-        before, after = model.chances(visits[:i]), model.chances(visits[:i + 1])
+        before, after = chances(visits[:i]), chances(visits[:i + 1])
         so_far = float(re.search(r"([\d.]+) so far", details)[1])
         assert abs(so_far - sum(after.values())) <= 0.05 + slack * len(after), name
 
@@ -152,7 +188,7 @@ def audit_chances(printed, sites, almanac):
 
         section = re.search(rf"^  Stop {i + 1}: {name}, {start}-{end}\n((?:    .*\n)+)", printed, re.M)
         hanging = listed_birds(section[1] if section else "", whole_day, slack)
-        skipping = model.chances(visits[:i] + visits[i + 1:])
+        skipping = chances(visits[:i] + visits[i + 1:])
         for bird, chance in whole_day.items():
             margin = min(chance / 5 - skipping[bird], chance - 0.01)
             assert margin > -slack if bird in hanging else margin < slack, (name, bird)
@@ -176,19 +212,33 @@ def is_next_door(here, there, drives):
     return drives.get((here, there), drives.get((there, here))) == 0
 
 
-def check(folder, seed, *size, effort):
-    sites, drives, almanac = make_county(folder, random.Random(seed), *size)
+def check_plan(folder, county, origin, effort):
+    sites, drives, almanac = county
+    replan = ["--now", clock(origin.time), "--at", origin.site] if origin.site else []
     began = time.monotonic()
     printed = subprocess.check_output(
-        [os.environ["PROGRAM"], folder, "--date", DATE, "--effort", str(effort)], text=True)
-    expected = audit(printed, sites, drives, almanac.suns[DATE][1])
-    audit_chances(printed, sites, almanac)
-    print(f"{folder}: {expected} species in {time.monotonic() - began:.1f} s")
-    return expected
+        [os.environ["PROGRAM"], folder, "--date", DATE, "--effort", str(effort)] + replan, text=True)
+    seconds = time.monotonic() - began
+    expected = audit(printed, sites, drives, almanac.suns[DATE][1], origin)
+    audit_chances(printed, sites, almanac, origin)
+    if replan:
+        audit_found(printed, sites, origin)
+    print(f"{folder} from {clock(origin.time)}: {expected} species in {seconds:.1f} s")
+    return expected - len(origin.found)
+
+
+def check(folder, seed, *size, effort):
+    """Returns the species that the whole day's plan is expected to find, and those that a replan adds."""
+    rng = random.Random(seed)
+    sites, _, almanac = county = make_county(folder, rng, *size)
+    origin = make_morning(folder, rng, sites, rng.randrange(almanac.suns[DATE][1]))
+    return check_plan(folder, county, MIDNIGHT, effort), check_plan(folder, county, origin, effort) if origin else 0
 
 
 if __name__ == "__main__":
     for effort in 1, 10:
         totals = [check(f"small-{seed}-{effort}", seed, 1 + seed % 12, 80, 40, effort=effort) for seed in range(24)]
-        assert sum(totals) > 24 * 5
-    assert check("lifetime", 0, 150, 20_000, 300, effort=10) > 200
+        assert sum(whole_day for whole_day, _ in totals) > 24 * 5
+        assert sum(added for _, added in totals) > 24
+    whole_day, added = check("lifetime", 0, 150, 20_000, 300, effort=10)
+    assert whole_day > 200 and added > 20

@@ -82,13 +82,18 @@ def odds_of_visit(almanac, usual_tide, checklists, start, end):
     return odds
 
 
-def chances(visits):
-    """Each bird's chance of being found at all on these visits, each a site and its odds."""
-    by_site = collections.defaultdict(collections.Counter)
+def chances(visits, failed=(), found=()):
+    """Each bird's chance of being found at all on these visits, each a site and its odds.
+
+    `failed` has today's earlier visits, which missed every bird but those that are `found`.
+    """
+    fresh, spent = collections.defaultdict(collections.Counter), collections.defaultdict(collections.Counter)
     for site, odds in visits:
-        by_site[site].update(odds)
-    missed = collections.defaultdict(lambda: 1)
-    for odds in by_site.values():
+        fresh[site].update(odds)
+    for site, odds in failed:
+        spent[site].update(odds)
+    missed = collections.defaultdict(lambda: 1, {bird: 0 for bird in found})
+    for site, odds in fresh.items():
         for bird in odds:
-            missed[bird] /= 1 + odds[bird]
+            missed[bird] *= 1 - odds[bird] / (1 + spent[site][bird] + odds[bird])
     return collections.Counter({bird: 1 - chance for bird, chance in missed.items()})
