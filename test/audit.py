@@ -6,7 +6,6 @@ import os
 import random
 import re
 import subprocess
-import time
 
 import model
 
@@ -18,6 +17,7 @@ Site = collections.namedtuple("Site", "hours is_nesting birds tide checklists")
 # Where a plan starts from. Each visit is a site, a start and an end.
 Start = collections.namedtuple("Start", "time site visits found")
 MIDNIGHT = Start(0, None, [], [])
+Outcome = collections.namedtuple("Outcome", "species_added sites_visited cpu_seconds")
 
 # The program rounds a chance down by up to two millionths at each stop.
 ROUNDING_PER_STOP = 2e-6
@@ -96,12 +96,8 @@ def make_county(folder, rng, site_count, checklist_count, species_count):
     return sites, drives, almanac
 
 
-def make_morning(folder, rng, sites, now):
-    """Writes today.csv, with visits to any sites. Returns None if there's no site to replan from."""
-    open_sites = [name for name, site in sites.items() if not site.is_nesting]
-    if not open_sites:
-        return None
-    here = rng.choice(open_sites)
+def make_morning(folder, rng, sites, now, here):
+    """Writes today.csv, with visits to any sites, and returns what it says."""
     bounds = sorted(rng.sample(range(now + 1), min(now + 1, 12)))
     visits = [(rng.choice([here, rng.choice(list(sites))]), start, end) for start, end in zip(bounds, bounds[1:])]
     rows = [(f"{name},{clock(start)},{end - start}", bird)
@@ -215,30 +211,44 @@ def is_next_door(here, there, drives):
 def check_plan(folder, county, origin, effort):
     sites, drives, almanac = county
     replan = ["--now", clock(origin.time), "--at", origin.site] if origin.site else []
-    began = time.monotonic()
+    began = os.times().children_user
     printed = subprocess.check_output(
         [os.environ["PROGRAM"], folder, "--date", DATE, "--effort", str(effort)] + replan, text=True)
-    seconds = time.monotonic() - began
+    seconds = os.times().children_user - began
     expected = audit(printed, sites, drives, almanac.suns[DATE][1], origin)
     audit_chances(printed, sites, almanac, origin)
     if replan:
         audit_found(printed, sites, origin)
-    print(f"{folder} from {clock(origin.time)}: {expected} species in {seconds:.1f} s")
-    return expected - len(origin.found)
+    print(f"{folder} from {clock(origin.time)}: {expected} species in {seconds:.1f} s of CPU")
+    return Outcome(expected - len(origin.found), re.findall(r"min  Stop \d+: (.*)", printed), seconds)
 
 
-def check(folder, seed, *size, effort):
-    """Returns the species that the whole day's plan is expected to find, and those that a replan adds."""
-    rng = random.Random(seed)
-    sites, _, almanac = county = make_county(folder, rng, *size)
-    origin = make_morning(folder, rng, sites, rng.randrange(almanac.suns[DATE][1]))
-    return check_plan(folder, county, MIDNIGHT, effort), check_plan(folder, county, origin, effort) if origin else 0
+def check_small(seed, effort):
+    """Returns the species that the whole day's plan adds, and those of a replan from any time and open site."""
+    folder, rng = f"small-{seed}-{effort}", random.Random(seed)
+    sites, _, almanac = county = make_county(folder, rng, 1 + seed % 12, 80, 40)
+    open_sites = [name for name, site in sites.items() if not site.is_nesting]
+    if not open_sites:
+        return check_plan(folder, county, MIDNIGHT, effort).species_added, 0
+    morning = make_morning(folder, rng, sites, rng.randrange(almanac.suns[DATE][1]), rng.choice(open_sites))
+    return [check_plan(folder, county, origin, effort).species_added for origin in (MIDNIGHT, morning)]
+
+
+def check_lifetime():
+    folder, rng = "lifetime", random.Random(0)
+    sites, _, _ = county = make_county(folder, rng, 150, 20_000, 300)
+    whole_day = check_plan(folder, county, MIDNIGHT, 10)
+    assert whole_day.species_added > 200
+
+    morning = make_morning(folder, rng, sites, minutes_of("09:30"), whole_day.sites_visited[0])
+    replan = check_plan(folder, county, morning, 10)
+    assert len(morning.found) + replan.species_added > 200
+    assert replan.cpu_seconds <= whole_day.cpu_seconds
 
 
 if __name__ == "__main__":
     for effort in 1, 10:
-        totals = [check(f"small-{seed}-{effort}", seed, 1 + seed % 12, 80, 40, effort=effort) for seed in range(24)]
+        totals = [check_small(seed, effort) for seed in range(24)]
         assert sum(whole_day for whole_day, _ in totals) > 24 * 5
-        assert sum(added for _, added in totals) > 24
-    whole_day, added = check("lifetime", 0, 150, 20_000, 300, effort=10)
-    assert whole_day > 200 and added > 20
+        assert sum(replan for _, replan in totals) > 24
+    check_lifetime()
