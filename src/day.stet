@@ -47,7 +47,11 @@ pub fn Day.start_from(edit self, now: Now) {
   @now = now
 }
 
-pub fn Day.start_time(self) -> Minutes { @now?.time else 0 }
+pub fn Day.start_time(self) -> Minutes {
+  claim if @now is some(now) { result == now.time } else { result == 0 }
+
+  @now?.time else 0
+}
 
 // A whole day has no such site, since it begins at its first stop.
 pub fn Day.start_site(self) -> Size? { @now?.site }

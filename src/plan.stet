@@ -76,6 +76,13 @@ pub fn Plan.new(today: Day, forecast: Forecast, effort: Size) -> Plan {
     }
   }
 
+  // A bird that's been found counts exactly one, and no stop gains by it.
+  claim every species, each in result.tallies {
+    if forecast.found.has(species) {
+      each.found == tally.certain and every gain in each.gains { gain == 0 }
+    }
+  }
+
   stops = route.lay_out(today, search.best_wishes(today, forecast, effort))
   passed = List.filled_by(stops.size, i => {
     from = stops.get(i - 1)?.site else today.start_site()
@@ -108,5 +115,25 @@ pub proof fn promises_are_on_record(
           + prospects.hanging_on(outlook, plan.stops, i) {
             forecast.is_on_record(history, site, bird.species)
           }
+  }
+}
+
+// A bird that the birder has found is never a stop's target, and never hangs on a visit.
+pub proof fn found_birds_are_not_sought(
+  today: Day,
+  history: History,
+  suns: SunTable,
+  tide_table: TideTable,
+  so_far: Progress,
+  effort: Size,
+  i: Size,
+) {
+  claim if Forecast(today, history, suns, tide_table, so_far) returns outlook
+      and Plan(today, outlook, effort) returns plan
+      and i < plan.stops.size {
+    every bird in prospects.targets_at(plan.tallies, i)
+        + prospects.hanging_on(outlook, plan.stops, i) {
+      not so_far.found.has(bird.species)
+    }
   }
 }

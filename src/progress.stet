@@ -17,6 +17,8 @@ pub data Progress {
 }
 
 pub fn Progress.visits_to(self, site: Key) -> List<Span> {
+  claim every watch: Span { result.has(watch) == @visits.has(Visit { site, watch }) }
+
   @visits.filter(visit => visit.site == site).map(visit => visit.watch)
 }
 
@@ -43,6 +45,9 @@ pub fn parse(text: Str, all_sites: [Site], history: History, now: Minutes) -> Pr
   var birds = sightings.Reader(history.species), found = Set<Size>()
   var first_lines = Map<Visit, Int>()
   while rows.next() {
+    invariant history.species.names.is_prefix_of(birds.register.names)
+    invariant every number in found { number < birds.register.names.size }
+
     if columns.visit_in(rows, known, now) is some(visit) and not first_lines.has(visit) {
       for other, line in first_lines {
         if other.watch.start < visit.watch.end and visit.watch.start < other.watch.end {

@@ -19,6 +19,9 @@ pub fn Reader.read_row(
   count_column: Column?,
   edit found: Set<Size>,
 ) {
+  claim (old @register.names).is_prefix_of(@register.names)
+  claim every number in found { (old found).has(number) or number < @register.names.size }
+
   names = species.names_in(rows.cell(species_column)) else fail rows.bad_cell(
     species_column,
     "names with ; between them, and any count or remark in (parentheses) after the whole name",
