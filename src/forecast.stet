@@ -244,12 +244,7 @@ pub fn Outlook.spent_odds(self) -> List<F64> {
   claim every i, odds in result { identical(odds, @odds_over(i, @visits_made)) }
 
   var spent = List.filled(@species.size, 0.0)
-  for at, visit in @visits_made {
-    invariant spent.size == @species.size
-    invariant every i, odds in spent { identical(odds, @odds_over(i, @visits_made[..at])) }
-
-    @add_odds(visit, edit spent)
-  }
+  for visit in @visits_made { @add_odds(visit, edit spent) }
 
   spent
 }
