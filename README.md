@@ -23,6 +23,7 @@ made up:
                  *Willet 85%, *Snowy Egret 81%, *Short-billed Dowitcher 69%,
                  *Red Knot 62%, Least Sandpiper 36%, Osprey 12%
 
+- `--now TIME --at SITE` [replans the rest of the day](#replanning).
 - `--season DAYS` uses the checklists within that many days of the date, in any year (21 by default).
 - `--effort N` sets how long to search (10 by default). That takes a second or two for 30 sites, and
   5 to 20 seconds for 150. The same files always give the same plan.
@@ -50,6 +51,48 @@ Four kinds of remark are understood: one with a `?` in it, one that's just `0`, 
 `hybrid` or `domestic` anywhere in it, even `Mallard (with 2 domestic ducks)`. An entry with any of
 those is named under "Not counted as species", and its list is a miss for that bird, unless another
 entry has it. Other remarks mean nothing, so `Sora (maybe)` and `Sora (0 seen)` count as found.
+
+## Replanning
+
+On the day, keep what has happened in the folder's today.csv:
+
+    site,time,minutes,species
+    Heron Marsh,03:30,110,Virginia Rail; Marsh Wren; Mallard; Sora (?)
+    Warbler Woods,06:00,150,Wood Thrush; Ovenbird; Northern Parula; Blue Jay
+    ,,,Wild Turkey (3); Killdeer
+
+Then ask for the best plan from where you are. With that file in a copy of `example/`, here's part of
+it:
+
+    tmp/bigday my-day --date 2027-05-15 --now 09:30 --at "Airport Fields"
+
+    Now: 09:30 at Airport Fields, with 9 species found
+    Expected: 33.3 species, judging by 42 checklists
+    ...
+    09:30-10:15    45 min  Stop 1: Airport Fields
+                 +3.7 species, 12.7 so far
+                 *Savannah Sparrow 90%, *Bobolink 70%, *American Kestrel 70%,
+                 *Eastern Meadowlark 62%, Red-winged Blackbird 49%, Barn Swallow 26%
+    10:15-10:30    15 min  Drive to Mill Pond
+    ...
+    Minutes: 495 watching + 170 driving + 0 waiting = 665, 09:30 to dusk
+    ...
+    New today (check the spelling)
+      Wild Turkey
+
+- Give both options. The time has to be before dusk, and `9:30` is refused, so write `09:30` or
+  `"9:30 AM"`. You may be at a site outside its hours, but not at one that's closed all day or for
+  nesting. The route begins with the drive from there, and uses only the sites that you can reach.
+- The columns, and any `count`, are read as in checklists.csv, and the rules for names hold across
+  both files. With no today.csv, nothing has happened. Without `--now`, it isn't read.
+- A row with a site, a time and minutes is a visit to any site in sites.csv, open or not. Rows that
+  agree on those three are one visit, in any order. Leave all three empty for birds along the road.
+  Any other mix is refused. So is a visit that takes 0 minutes, ends after now or overlaps another.
+- A species that you've found counts as one in "Expected" and "so far", and is never a target again.
+  If it's on no checklist, skipped rows aside, it's named under "New today".
+- Today's visits aren't checklists, and change no estimate. They count as earlier visits that missed
+  every other bird. If those at a site built up odds of s, the next there, with odds of f, has the
+  chance f / (1 + s + f). Other sites are unaffected.
 
 ## How chances are estimated
 
@@ -79,7 +122,8 @@ at dusk.
 - A real name with the word "Heard" is refused too, so write `HeardIsland Shag`.
 - A lucky sighting has no cap. A Ruff on a site's only checklist, of five minutes, gets 99% from a
   whole day there.
-- A checklist's bare `5:30` is the morning.
+- A bare `5:30` in checklists.csv or today.csv is the morning.
+- today.csv has no dates, so empty it before your next big day.
 - An unquoted `Sora, Mallard` loses the Mallard if another column follows `species`.
 - A long stop doesn't say when to look for each bird. One from a twilight list has its chance only in
   that list's quarter hours, even if the stop runs on through noon.
@@ -92,18 +136,20 @@ printed. They cover every run that finishes. That a run doesn't crash or hang is
 | Proved | Where the proof stops |
 |-|-|
 | A species adds at most one to the expected total, and no two species have names that match. | Splitting a cell into names, and what makes two names match, are only tested. Two different names for one bird count as two. |
-| Each stop adds its own chance times the part that earlier stops missed. That chance comes from the estimates for its site, over the minutes of that visit and of any earlier ones there. | The estimates' values are only tested. |
+| A bird that you've found adds exactly one to the expected total. No stop gains by it or has it as a target, and it never hangs on a visit. No new bird's name matches another's, in either file. | Which of today.csv's entries count as found is only tested. So is printing "so far". |
+| Each stop adds its own chance times the part that earlier stops missed. That chance comes from the estimates for its site, over the minutes of that visit and of any earlier ones there, including today's. | The estimates' values are only tested. So are reading today's visits, and that on a given route, time spent missing a bird never raises its total chance. |
 | No bird is counted at a stop, made its target or said to hang on it, unless one of your checklists has it at that site. | Which rows make up a checklist is only tested. So is leaving out an entry with a `?` or a count of 0, and which of the birds get named. |
 | If a site has a bird only on twilight lists, its estimate is zero for each quarter hour that none of those overlaps. | Which lists are twilight lists, lining them up by sunrise, and adding up the quarter hours of a visit are only tested. So is that a twilight list changes no other chance outside its quarter hours, and that a miss never raises a chance. |
 | Every visit lies within one of its site's opening periods, lasts at least 5 minutes and ends by dusk. Joining periods that overlap adds no minute and loses none. | Reading the hours is only tested. |
 | No stop is at a site whose nesting closure is in force, including its first and last days, and no drive passes through one. Every other site that opens that day is given to the planner. | Reading the closure's dates, and what makes two sites' names match, are only tested. A drive that you list between two open sites is trusted, since the program has no map. |
-| Each drive takes the time that you listed for it, or else for the way back. If you listed neither, it takes the sum of your times through the sites that it passes, and no other chain through the day's open sites is quicker. | Reading drives.csv is only tested. |
-| The drives, waits and visits run from midnight to dusk with no gap or overlap. Every visit is among them, and so is every drive that takes any time. A wait takes no minute from either. | Printing them, and the totals under them, is only tested. |
+| Each drive takes the time that you listed for it, or else for the way back. If you listed neither, it takes the sum of your times through the sites that it passes, and no other chain through the day's open sites is quicker. That includes a replan's drive from where you are. | Reading drives.csv is only tested. |
+| The drives, waits and visits run from midnight, or in a replan from now, to dusk with no gap or overlap. Every visit is among them, and so is every drive that takes any time. A wait takes no minute from either. | Reading `--now`, and printing them and the totals under them, are only tested. |
 
-`test/audit.py` checks printed plans against their files, for made-up counties of up to 150 sites and
-20,000 checklists. It works out each printed chance, target and star again by `test/model.py`, a
-plain version of the estimates. That shows that they follow the method above, but nobody has yet
-compared them with a real big day.
+`test/audit.py` checks printed plans and replans against their files, for made-up counties of up to
+150 sites and 20,000 checklists. It works out each printed chance, target and star again by
+`test/model.py`, a plain version of the estimates. That shows that they follow the method above, but
+nobody has yet compared them with a real big day. In the largest county, it also checks that a
+replan from 09:30 takes no longer than the whole day's plan.
 
 A plan with no stops would satisfy the proofs, so finding a good route is only tested. The search
 may miss the very best one. On small cases it's tested against every route on a ten-minute grid. On

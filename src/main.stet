@@ -13,7 +13,8 @@ import ./plan { Plan }
 import ./replan { Request }
 
 // Plans one day's birding, from midnight to dusk, to find the most species. FOLDER has sites.csv,
-// checklists.csv, drives.csv and sun.csv, and tides.csv if any site is tidal.
+// checklists.csv, drives.csv and sun.csv, and tides.csv if any site is tidal. A replan also reads
+// today.csv, with your visits and birds so far.
 data Options {
   folder: cli.File,
   date: time.Date,          // the big day, such as 2027-05-15

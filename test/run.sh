@@ -10,6 +10,21 @@ if grep -E '(Stop|Drive).*Plover Spit' plan; then exit 1; fi
 
 "$PROGRAM" "$example" --date 2027-05-15 | diff plan -
 
+# This is the replan in README.md.
+mkdir my-day
+cp "$example"/*.csv my-day
+cat > my-day/today.csv <<END
+site,time,minutes,species
+Heron Marsh,03:30,110,Virginia Rail; Marsh Wren; Mallard; Sora (?)
+Warbler Woods,06:00,150,Wood Thrush; Ovenbird; Northern Parula; Blue Jay
+,,,Wild Turkey (3); Killdeer
+END
+"$PROGRAM" my-day --date 2027-05-15 --now 09:30 --at "Airport Fields" > replan
+grep -q '^Now: 09:30 at Airport Fields, with 9 species found$' replan
+grep -q '= 665, 09:30 to dusk' replan
+grep -q '^  Wild Turkey$' replan
+if grep -E 'Killdeer|Mallard' replan; then exit 1; fi
+
 code=0
 "$PROGRAM" missing --date 2027-05-15 2> error || code=$?
 [ "$code" = 2 ]
