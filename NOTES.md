@@ -1,9 +1,10 @@
 # Notes
 
 ## Open questions
-- Which eight entries should "Not counted as species" name in a replan? The ticket says that today's
-  `Sora (?)` is named, but a lifetime's checklists fill all eight places. We keep the limit, and give
-  today's entries the first claim on it. They're still printed after those from the checklists.
+- What if the `--finish` site is closed? The ticket has its stop run from when I get there until dusk,
+  but rules 3 and 4 outrank that. So we exit with 2 if it's closed for nesting, or isn't open for the
+  last 5 minutes before dusk. If I get there before it opens for that last stretch, I wait. Should a
+  team be able to gather outside a shut gate? For now that takes a site of its own in sites.csv.
 
 ## Rules that must always hold
 1. A species adds at most one to my expected total, however many stops offer it.
@@ -20,12 +21,14 @@
 9. I'm never promised a bird at a site where my checklists have it only with a "?" or a count of 0.
 10. A bird that I've found today counts exactly once, and is never a target again.
 11. On a given route, time spent missing a bird today never raises its total chance.
+12. A plan that's printed with `--finish` ends at dusk, with a stop at that site.
 
 ## Other rules
 - A visit lasts at least 5 minutes. A site can be visited more than once, and an unbroken stay is one
   visit. But a replan's first stop is a visit of its own, even if I stay on where I am.
 - A stop doesn't begin before its site first offers a bird, or end after it last does. In a replan
-  that goes by the birds and the hours that are left. It may run through idle hours in between.
+  that goes by the birds and the hours that are left. It may run through idle hours in between. The last
+  stop of a plan with `--finish` is exempt, but an earlier visit to that site isn't.
 - Between routes that are all but equal, fewer stops and less driving win.
 - A target is a bird that the stop adds at least 10% to. Long shots of 1% or more make a short list
   up to three.
@@ -53,7 +56,7 @@
   domestic birds and names with "sp.", "spp.", "/" or "?" don't count, and nor do "-", "none",
   "nothing", "nil" and "no birds".
 - "Not counted as species" and "Not in sites.csv" each name the first eight, and count the rest. In a
-  replan, today's entries get their places before those of the checklists.
+  replan, today's entries get their places before those of the checklists, but are printed after them.
 - Sites' names ignore capitals, extra spaces, invisible characters and the style of an apostrophe or
   a dash.
 - Hours that run backwards, such as 22:00-02:00, are refused. With `sunrise` or `dusk` in them, they
@@ -63,7 +66,8 @@
   by the 24-hour clock.
 - A drive may pass a site outside its hours, but not one that's closed all day.
 - A listed drive keeps its time even if a chain of others is quicker. One of 0 minutes has no line.
-- If no stop is worth making, the itinerary is one long wait, and the exit code is 0.
+- If no stop is worth making, the exit code is 0, and the itinerary is one long wait. With `--finish`,
+  it has just the last stop.
 - A visit in today.csv may begin as another ends, with no time for the drive. Of two that overlap, the
   one further down the file is refused.
 - If a checklist has "Soras" and today.csv has "Sora", it's the line of today.csv that's refused.
