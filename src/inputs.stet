@@ -3,7 +3,7 @@ import io
 import ./checklists { History, Season }
 import ./day { Day }
 import ./progress { Progress }
-import ./replan { Request }
+import ./requests { Request }
 import ./roads
 import ./sheet
 import ./sites { Site }

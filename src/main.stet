@@ -10,7 +10,7 @@ import ./itinerary { Itinerary }
 import ./omissions
 import ./page { Page }
 import ./plan { Plan }
-import ./replan { Request }
+import ./requests { Request }
 
 // Plans one day's birding, from midnight to dusk, to find the most species. FOLDER has sites.csv,
 // checklists.csv, drives.csv and sun.csv, and tides.csv if any site is tidal. A replan also reads
@@ -53,7 +53,7 @@ fn main() -> u8 {
   given = inputs.read_folder(options.folder.path(), season, options.request()) catch e {
     return match e {
       inputs.BadInput(bad) => io.report(1, "bigday: {system.unquoted_line(bad.message)}")
-      replan.BadOption(bad) => io.report(2, "bigday: {system.unquoted_line(bad.message)}")
+      requests.BadOption(bad) => io.report(2, "bigday: {system.unquoted_line(bad.message)}")
       io.Error(reason) => io.report(2, "bigday: {reason}")
     }
   }

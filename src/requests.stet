@@ -1,4 +1,4 @@
-// Checks the time and the site that a replan is asked for.
+// Checks the times and the sites that the options ask for.
 import unicode
 import ./clock
 import ./day { Day, Now }
@@ -25,15 +25,20 @@ pub fn Request.now_on(self, today: Day, all_sites: [Site]) -> Now {
     }
   }
 
-  key = sites.key_of(@site)
-  if today.sites.find_where(site => site.key() == key) is some(site) { return Now { time, site } }
-
-  closed = all_sites.first_where(site => site.key() == key)
-    else fail BadOption { message: "--at should be a site in sites.csv, not \"{@site}\"" }
-  reason = if closed.nesting.covers(today.date) { "to protect nesting birds" } else { "all day" }
-  fail BadOption { message: "--at can't be {closed.name}, which is closed {reason}" }
+  Now { time, site: site_named(@site, "--at", today, all_sites) }
 }
 
 fn Request.bad_time(self) -> BadOption {
   BadOption { message: "--now should be a time such as 09:30, 21:30 or 9:30 PM, not \"{@time}\"" }
+}
+
+// The position among the day's sites of the one that an option names.
+fn site_named(name: Str, option: Str, today: Day, all_sites: [Site]) -> Size {
+  key = sites.key_of(name)
+  if today.sites.find_where(site => site.key() == key) is some(site) { return site }
+
+  closed = all_sites.first_where(site => site.key() == key)
+    else fail BadOption { message: "{option} should be a site in sites.csv, not \"{name}\"" }
+  reason = if closed.nesting.covers(today.date) { "to protect nesting birds" } else { "all day" }
+  fail BadOption { message: "{option} can't be {closed.name}, which is closed {reason}" }
 }
