@@ -7,15 +7,22 @@ import ./roads { Drives, Roads }
 import ./sites { Site }
 import ./sun { Sun }
 
+// It isn't worth getting out of the car for less.
+pub const shortest_stay = 5
+
 // Where the birder stands when he asks for a replan. `site` is a position in the day's `sites`.
 pub data Now { time: Minutes, site: Size }
+
+// Where the birder wants to end the day. The site is open from `opens` until dusk.
+pub data Finish { site: Size, opens: Minutes }
 
 pub type Day {
   pub readonly date: Date,
   pub readonly sun: Sun,
   pub readonly sites: List<Site>,
   pub readonly roads: Roads,
-  pub readonly now: Now? = none,  // This is none if the whole day is to be planned.
+  pub readonly now: Now? = none,        // This is none if the whole day is to be planned.
+  pub readonly finish: Finish? = none,  // This is none if the day may end anywhere.
 }
   claim if @now is some(now) { now.time < @sun.dusk and now.site < @sites.size }
   claim every site in @sites { not nesting.is_in_force(site.nesting, @date) }
@@ -41,10 +48,26 @@ pub fn Day.new(date: Date, sun: Sun, all_sites: [Site], drives: Drives) -> Day {
 
 // Leaves only the rest of the day to be planned.
 pub fn Day.start_from(edit self, now: Now) {
-  require now.time < @sun.dusk and now.site < @sites.size
+  require now.time < @sun.dusk and now.site < @sites.size and @finish is none
   claim identical(self, Day { ..old self, now })
 
   @now = now
+}
+
+// Why the day can't end at a site.
+pub type Obstacle = closed_at_dusk | no_drive | too_far(drive: Minutes)
+
+// Has the day end with a stop at this site. In a replan, call this after `start_from`.
+pub fn Day.finish_at(edit self, site: Size) {
+  require site < @sites.size
+
+  latest_start = @sun.dusk - shortest_stay
+  open = @sites[site].hours.first_where(
+    span => span.start <= latest_start and @sun.dusk <= span.end
+  ) else fail Obstacle.closed_at_dusk
+  drive = @first_drive_to(site) else fail Obstacle.no_drive
+  if @start_time() + drive > latest_start { fail Obstacle.too_far(drive) }
+  @finish = Finish { site, opens: open.start }
 }
 
 pub fn Day.start_time(self) -> Minutes {
@@ -55,3 +78,8 @@ pub fn Day.start_time(self) -> Minutes {
 
 // A whole day has no such site, since it begins at its first stop.
 pub fn Day.start_site(self) -> Size? { @now?.site }
+
+// The drive that the plan begins with, if its first stop is at this site.
+pub fn Day.first_drive_to(self, site: Size) -> Minutes? {
+  if @now is some(now) { @roads.minutes(now.site, site) } else { 0 }
+}

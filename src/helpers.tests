@@ -25,9 +25,18 @@ pub fn may_day(site_rows: Str, drive_rows: Str = "") -> Day {
 
 // The rest of that day, for a birder who's at this site now.
 pub fn rest_of(take today: Day, time: Str, site: Str) -> Day {
-  position = today.sites.find_where(each => each.name == site) else panic("that site isn't open")
-  today.start_from(Now { time: at(time), site: position })
+  today.start_from(Now { time: at(time), site: position_of(today, site) })
   today
+}
+
+// That day, for a birder who wants to end it at this site.
+pub fn ending_at(take today: Day, site: Str) -> Day {
+  today.finish_at(position_of(today, site))
+  today
+}
+
+fn position_of(today: Day, site: Str) -> Size {
+  today.sites.find_where(each => each.name == site) else panic("that site isn't open")
 }
 
 // The forecast from these rows of checklists.csv, any more of sun.csv, and those of today.csv.

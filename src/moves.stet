@@ -1,9 +1,9 @@
 // The small random changes by which the search gets from one route to the next.
 import random { Rng }
 import ./clock { Minutes, Span, minutes_per_day }
-import ./day { Day }
+import ./day { Day, shortest_stay }
 import ./forecast { Forecast }
-import ./route { Stay, Stop, Wish, shortest_stay }
+import ./route { Stay, Stop, Wish }
 
 // Sites that have something to offer, and are joined by roads. A route stays within one region.
 pub type Region { pub readonly offers: List<Offer> } where not offers.is_empty()

@@ -1,6 +1,6 @@
 // The finished plan. Its claims hold whatever the search comes up with.
 import ./checklists { History }
-import ./day { Day }
+import ./day { Day, shortest_stay }
 import ./forecast { Forecast }
 import ./nesting
 import ./progress { Progress }
@@ -32,7 +32,7 @@ spec fn takes_stated_time(today: Day, from: Size, passed: [Size], to: Stop) -> B
 
 pub fn Plan.new(today: Day, forecast: Forecast, effort: Size) -> Plan {
   claim every stop in result.stops { route.is_allowed(today, stop) }
-  claim every stop in result.stops { stop.watch.end - stop.watch.start >= route.shortest_stay }
+  claim every stop in result.stops { stop.watch.end - stop.watch.start >= shortest_stay }
   claim route.fits_between(today.start_time(), today.sun.dusk, result.stops)
 
   // Each drive takes the birder's own time, including the one from where he is now.

@@ -1,11 +1,8 @@
 // Puts a list of visits on the clock. The search may wish for anything, and the route that comes
 // out of here can always be followed.
 import ./clock { Minutes, Span }
-import ./day { Day }
+import ./day { Day, Finish, shortest_stay }
 import ./nesting
-
-// It isn't worth getting out of the car for less.
-pub const shortest_stay = 5
 
 pub type Stay = Int where shortest_stay <= it <= clock.minutes_per_day
 
@@ -43,7 +40,8 @@ pub spec fn is_first_drive(today: Day, first: Stop) -> Bool {
 }
 
 // Starts each visit as early as it can. One that would run past closing time or dusk is cut short,
-// and one that can't be reached or has no room is left out.
+// and one that can't be reached or has no room is left out. If the day has a finish, the route ends
+// there, whatever the wishes.
 pub fn lay_out(today: Day, wishes: [Wish]) -> List<Stop> {
   claim every stop in result { is_allowed(today, stop) }
   claim fits_between(today.start_time(), today.sun.dusk, result)
@@ -77,7 +75,30 @@ pub fn lay_out(today: Day, wishes: [Wish]) -> List<Stop> {
     }
   }
 
+  if today.finish is some(finish) { end_at(today, finish, edit stops) }
   stops
+}
+
+// Adds the last stop, and cuts short or drops the visits before it until there's time to get there.
+fn end_at(today: Day, finish: Finish, edit stops: List<Stop>) {
+  while stops.pop() is some(stop) {
+    // An unbroken stay is one visit, so this one is just part of the last stop.
+    if stop.site == finish.site and stop.watch.end >= finish.opens { continue }
+
+    drive = today.roads.minutes(stop.site, finish.site) else continue
+    end = min(stop.watch.end, today.sun.dusk - shortest_stay - drive)
+    if end - stop.watch.start < shortest_stay { continue }
+    stops.push(Stop { ..stop, watch: Span { start: stop.watch.start, end } })
+    return stops.push(last_stop(today, finish, end, drive))
+  }
+
+  drive = today.first_drive_to(finish.site) else panic("the finish can be reached")
+  stops.push(last_stop(today, finish, today.start_time(), drive))
+}
+
+fn last_stop(today: Day, finish: Finish, departure: Int, drive: Minutes) -> Stop {
+  start = max(departure + drive, finish.opens)
+  Stop { site: finish.site, drive, watch: Span { start, end: today.sun.dusk } }
 }
 
 // Staying on at a site is still one visit. As two, each would seem to back up the other's birds.
