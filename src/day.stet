@@ -83,3 +83,8 @@ pub fn Day.start_site(self) -> Size? { @now?.site }
 pub fn Day.first_drive_to(self, site: Size) -> Minutes? {
   if @now is some(now) { @roads.minutes(now.site, site) } else { 0 }
 }
+
+// The drive to the finish, if there is one, from a stop at this site.
+pub fn Day.last_drive_from(self, site: Size) -> Minutes? {
+  if @finish is some(finish) { @roads.minutes(site, finish.site) } else { 0 }
+}

@@ -10,11 +10,11 @@ pub type Region { pub readonly offers: List<Offer> } where not offers.is_empty()
 
 pub data Offer { site: Size, during: Span }
 
-// A replan has only the sites that the birder can drive to.
+// These have only the sites that a replan can drive to, and that have a drive to any finish.
 pub fn regions_of(today: Day, forecast: Forecast) -> List<Region> {
   var left = List<Offer>(), regions = List<Region>()
   for site, outlook in forecast.outlooks {
-    if today.start_site() is some(here) and today.roads.minutes(here, site) is none { continue }
+    if today.first_drive_to(site) is none or today.last_drive_from(site) is none { continue }
     if outlook.worthwhile is some(during) { left.push(Offer { site, during }) }
   }
 
@@ -38,11 +38,12 @@ pub fn regions_of(today: Day, forecast: Forecast) -> List<Region> {
 const nearby_minutes = 120
 
 // The parts of the region around `count` of its sites, each as far as can be from those before it.
-// In a replan, the first is the nearest to the birder.
+// The first are the nearest to the birder, in a replan, and to any finish.
 pub fn Region.districts(self, today: Day, count: Size) -> List<Region> {
   var centers = List<Size>()
-  if today.start_site() is some(here) {
-    nearest = @offers.min_by(offer => minutes_apart(today, here, offer.site))
+  for anchor in [today.start_site(), today.finish?.site] {
+    site = anchor else continue
+    nearest = @offers.min_by(offer => minutes_apart(today, site, offer.site))
     centers.push((nearest else panic("a region has sites")).site)
   }
 
@@ -73,12 +74,7 @@ pub fn Region.vary(
   stops: [Stop],
   edit rng: Rng,
 ) -> List<Wish> {
-  var wishes = stops.map(stop => Wish {
-    site: stop.site,
-    stay: stay_near(stop.watch.minutes()),
-    during: forecast.outlooks[stop.site].worthwhile else panic("a stop is at a worthwhile site"),
-  })
-
+  var wishes = stops.filter_map(stop => wish_for(stop, forecast))
   busy_before = busy_minutes(today, wishes)
   for _ in 0..rng.between(1, 2) { @make_move(today, edit wishes, edit rng) }
   if wishes.is_empty() { return wishes }
@@ -91,6 +87,14 @@ pub fn Region.vary(
   // More watching never hurts, so the last stop goes on for as long as it can.
   wishes[wishes.size - 1].stay = minutes_per_day
   wishes
+}
+
+// A wish for the part of the stop that's worthwhile. That's all of it, unless it's the last stop at
+// a finish, which the route makes without being asked.
+fn wish_for(stop: Stop, forecast: Forecast) -> Wish? {
+  during = try forecast.outlooks[stop.site].worthwhile
+  minutes = min(stop.watch.end, during.end) - max(stop.watch.start, during.start)
+  if minutes > 0 { Wish { site: stop.site, stay: stay_near(minutes), during } } else { none }
 }
 
 fn Region.make_move(self, today: Day, edit wishes: List<Wish>, edit rng: Rng) {
@@ -158,10 +162,8 @@ fn stay_near(minutes: Int) -> Stay { minutes.clamp(shortest_stay, minutes_per_da
 // A site that can't be reached costs no driving, since the route will leave it out.
 fn busy_minutes(today: Day, wishes: [Wish]) -> Int {
   var minutes = wishes.sum(wish => Int(wish.stay))
-  if today.start_site() is some(here) and wishes.first() is some(first) {
-    minutes += today.roads.minutes(here, first.site) else 0
-  }
-
+  if wishes.first() is some(first) { minutes += today.first_drive_to(first.site) else 0 }
+  if wishes.last() is some(last) { minutes += today.last_drive_from(last.site) else 0 }
   for i in 1..wishes.size {
     minutes += today.roads.minutes(wishes[i - 1].site, wishes[i].site) else 0
   }

@@ -1,4 +1,4 @@
-import ./helpers { forecast_for, may_day, rest_of, span, yearly }
+import ./helpers { ending_at, forecast_for, may_day, rest_of, span, yearly }
 
 test "regions are joined by roads, and leave out sites with no birds" {
   today =
@@ -11,6 +11,10 @@ test "regions are joined by roads, and leave out sites with no birds" {
   replan = rest_of(today, "09:00", "junction")
   expect regions_of(replan, forecast).map(region => region.offers.map(offer => offer.site).sorted())
     == [[0, 1]]
+
+  ending = ending_at(today, "junction")
+  expect regions_of(ending, forecast).map(region => region.offers.map(offer => offer.site).sorted())
+    == [[0, 1]]
 }
 
 test "a replan's first district is the one that the birder is in" {
@@ -21,6 +25,17 @@ test "a replan's first district is the one that the birder is in" {
   districts = regions_of(today, forecast)[0].districts(today, 2)
   expect districts.size == 2
   expect districts[0].offers.map(offer => today.sites[offer.site].name) == [here]
+}
+
+test "the district that the day ends in is searched too" {
+  (here, finish) = (each("a", "b", "c"), each("a", "b", "c"))
+  whole_day = may_day("a,always\nb,always\nc,always\n", "a,b,200\nb,c,200\n")
+  today = ending_at(rest_of(whole_day, "09:00", here), finish)
+  forecast =
+    forecast_for(today, ["a", "b", "c"].map(site => yearly(1, site, "07:00", "Jay")).join(""))
+  districts = regions_of(today, forecast)[0].districts(today, 2)
+  expect districts.flat_map(district => district.offers.map(offer => today.sites[offer.site].name))
+    == [here, finish]
 }
 
 test "sharing out minutes changes the total by just that many" (seed: u8, minutes: i8) {

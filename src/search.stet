@@ -46,14 +46,15 @@ fn anneal(
   seed: u64,
 ) -> Candidate {
   var rng = random.new(seed), scorer = Scorer(forecast)
-  var stops = List<Stop>(), score = 0.0, best = Candidate { wishes: [], score: 0.0 }
+  var stops = route.lay_out(today, []), score = scorer.score(forecast, stops)
+  var best = Candidate { wishes: [], score }
   var temperature = first_temperature
   cooling = (last_temperature / first_temperature).pow(1.0 / F64(rounds))
   for round in 0..rounds {
     allowed = if round < rounds / 10 { district } else { region }
     wishes = allowed.vary(today, forecast, stops, edit rng)
     new_stops = route.lay_out(today, wishes)
-    new_score = scorer.expected_species(forecast, new_stops) - cost_of(new_stops)
+    new_score = scorer.score(forecast, new_stops)
     if new_score > best.score { best = Candidate { wishes, score: new_score } }
     if new_score >= score or rng.chance(((new_score - score) / temperature).exp()) {
       stops = new_stops
@@ -83,6 +84,10 @@ fn Scorer.new(forecast: Forecast) -> Scorer {
     missed_one_in: List.filled(species_count, 1.0),
     site_odds: List.filled(species_count, 0.0),
   }
+}
+
+fn Scorer.score(edit self, forecast: Forecast, stops: [Stop]) -> F64 {
+  @expected_species(forecast, stops) - cost_of(stops)
 }
 
 fn Scorer.expected_species(edit self, forecast: Forecast, stops: [Stop]) -> F64 {

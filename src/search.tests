@@ -1,5 +1,5 @@
 import ./clock
-import ./helpers { bird_name, forecast_for, may_day, rest_of, span, yearly }
+import ./helpers { bird_name, ending_at, forecast_for, may_day, rest_of, span, yearly }
 import ./prospects
 import ./tally
 
@@ -131,6 +131,78 @@ test "in a small world, a replan is as good as the best of all routes on a grid"
   forecast = forecast_for(today, checklist_rows, today_rows: "{here},05:20,50,{found}\n")
   expect tallied_species(forecast, best_stops(today, forecast))
     >= best_by_trying_all(today, forecast, []) - 4.0 * cost_per_stop
+}
+
+// As best_by_trying_all, of the routes that end at the finish. It's 0 if none of them goes on from
+// `stops`. Each site has one opening period.
+fn best_ending_by_trying_all(today: Day, forecast: Forecast, stops: [Stop]) -> F64 {
+  var best = 0.0
+  for site, place in today.sites {
+    if stops.last()?.site == site { continue }
+    var drive: clock.Minutes = 0
+    if (stops.last()?.site else today.start_site()) is some(here) {
+      drive = today.roads.minutes(here, site) else continue
+    }
+
+    start = max(place.hours[0].start, (stops.last()?.watch.end else today.start_time()) + drive)
+    for end in start + 5..=min(place.hours[0].end, today.sun.dusk) {
+      longer = stops + [Stop { site, drive, watch: clock.Span { start, end } }]
+      if end == today.sun.dusk and site == today.finish?.site {
+        best = max(best, tallied_species(forecast, longer))
+      } else if (end - start) % 10 == 0 {
+        best = max(best, best_ending_by_trying_all(today, forecast, longer))
+      }
+    }
+  }
+
+  best
+}
+
+// Returns a day of four sites that open after 18:00, and the rows of its checklists.csv. Site 0 is
+// open until dusk. The drives differ by direction, and a chain of them may beat a listed one.
+fn small_evening(edit rng: random.Rng) -> (Day, Text) {
+  var site_rows = "", drive_rows = "", checklist_rows = ""
+  for site in 0..4 {
+    closes = if site == 0 { "dusk" } else { "19:{rng.between(2, 5)}5" }
+    site_rows.add("{site},18:{rng.between(1, 4)}0-{closes}\n")
+    for other in 0..4 {
+      if other != site { drive_rows.add("{site},{other},{rng.between(1, 3)}0\n") }
+    }
+
+    for count in 1..=rng.below(5) {
+      birds = List.filled_by(3, _ => bird_name(rng.below(12))).join(";")
+      checklist_rows.add(yearly(count, "{site}", "{rng.between(17, 19)}:00", birds))
+    }
+  }
+
+  (may_day(site_rows, drive_rows), checklist_rows)
+}
+
+test "in a small world, a plan with a finish is as good as the best of all routes on a grid" {
+  var rng = random.new(u64(each(0..24)))
+  (whole_day, checklist_rows) = small_evening(edit rng)
+  replan = rest_of(whole_day, "18:{rng.between(1, 5)}0", "{rng.below(4)}")
+  today = ending_at(if each(false, true) { replan } else { whole_day }, "0")
+  forecast = forecast_for(today, checklist_rows)
+  expect tallied_species(forecast, best_stops(today, forecast))
+    >= best_ending_by_trying_all(today, forecast, []) - 4.0 * cost_per_stop
+}
+
+test "a finish with good dawn birds is visited then too, if an evening bird is worth leaving for" {
+  today = ending_at(may_day("marsh,always\npoint,19:00-19:30\n", "marsh,point,20\n"), "marsh")
+  forecast = forecast_for(
+    today,
+    yearly(5, "marsh", "06:00", List.filled_by(30, i => bird_name(i)).join(";"))
+      + yearly(5, "point", "19:00", "Loon"),
+  )
+  expect site_names(today, best_stops(today, forecast)) == ["marsh", "point", "marsh"]
+}
+
+test "the finish is the only stop, if any other would cost more birds than it finds" {
+  today = ending_at(may_day("marsh,always\nfar,12:00-12:10\n", "marsh,far,420\n"), "marsh")
+  forecast =
+    forecast_for(today, yearly(1, "marsh", "12:00", "A;B;C") + yearly(1, "far", "12:00", "D"))
+  expect best_stops(today, forecast) == [Stop { site: 0, drive: 0, watch: span("00:00", "20:00") }]
 }
 
 type SiteNumber = Int where 0 <= it < 3
