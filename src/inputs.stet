@@ -22,7 +22,7 @@ pub data Inputs {
 // Something that's wrong in a file, or missing from it.
 pub data BadInput { message: Text }
 
-pub fn read_folder(folder: Path, season: Season, request: Request?) -> Inputs {
+pub fn read_folder(folder: Path, season: Season, request: Request?, finish: Text?) -> Inputs {
   date = season.big_day
   suns = parse_file(folder, "sun.csv", text => sun.parse(text))
   todays_sun = suns.on(date) else fail BadInput { message: "sun.csv has no row for {date}" }
@@ -30,6 +30,7 @@ pub fn read_folder(folder: Path, season: Season, request: Request?) -> Inputs {
   drives = parse_file(folder, "drives.csv", text => roads.parse(text, all_sites))
   var today = Day(date, todays_sun, all_sites, drives)
   if request is some(asked) { today.start_from(asked.now_on(today, all_sites)) }
+  if finish is some(name) { requests.set_finish(name, edit today, all_sites) }
 
   tide_table = parse_file(
     folder,

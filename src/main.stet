@@ -1,4 +1,4 @@
-// bigday FOLDER --date DATE [--now TIME --at SITE]
+// bigday FOLDER --date DATE [--now TIME --at SITE] [--finish SITE]
 import cli
 import io
 import system
@@ -22,6 +22,7 @@ data Options {
   effort: Effort = 10,      // how long to search
   now: Text?,               // replan the rest of the day from this time, such as 09:30
   at: Text?,                // the site that you're at then
+  finish: Text?,            // end the day with a stop at this site
 } where (now is none) == (at is none), "a replan needs both --now and --at"
 
 Options is cli.Cli {
@@ -29,7 +30,8 @@ Options is cli.Cli {
   date as "--date DATE",
   season as "--season DAYS",
   now as "--now TIME",
-  at as "--at SITE"
+  at as "--at SITE",
+  finish as "--finish SITE"
 }
 
 type SeasonDays = Int where 0 <= it <= 366
@@ -50,7 +52,8 @@ fn report(given: Inputs, effort: Effort) -> Text {
 fn main() -> u8 {
   options = cli.read<Options>("bigday") catch e { return cli.report(e) }
   season = Season { big_day: options.date, days: options.season }
-  given = inputs.read_folder(options.folder.path(), season, options.request()) catch e {
+  folder = options.folder.path()
+  given = inputs.read_folder(folder, season, options.request(), options.finish) catch e {
     return match e {
       inputs.BadInput(bad) => io.report(1, "bigday: {system.unquoted_line(bad.message)}")
       requests.BadOption(bad) => io.report(2, "bigday: {system.unquoted_line(bad.message)}")

@@ -39,7 +39,7 @@ fn site_omissions(given: Inputs, forecast: Forecast, stops: [Stop]) -> List<Omis
   var untried = List<Text>(), cut_off = List<Text>()
   for i, site in today.sites {
     if forecast.outlooks[i].checklist_count == 0 {
-      untried.push(site.name)
+      if today.finish?.site != i { untried.push(site.name) }
     } else if origin is some(from) and today.roads.minutes(from, i) is none {
       cut_off.push(site.name)
     }

@@ -1,7 +1,7 @@
 // Checks the times and the sites that the options ask for.
 import unicode
 import ./clock
-import ./day { Day, Now }
+import ./day { Day, Now, shortest_stay }
 import ./sites { Site }
 
 // The values of --now and --at, as they were typed.
@@ -30,6 +30,21 @@ pub fn Request.now_on(self, today: Day, all_sites: [Site]) -> Now {
 
 fn Request.bad_time(self) -> BadOption {
   BadOption { message: "--now should be a time such as 09:30, 21:30 or 9:30 PM, not \"{@time}\"" }
+}
+
+// Has the day end at the site that --finish names.
+pub fn set_finish(name: Str, edit today: Day, all_sites: [Site]) {
+  site = site_named(name, "--finish", today, all_sites)
+  today.finish_at(site) catch obstacle {
+    last_minutes = "the last {shortest_stay} minutes before dusk, at {clock.format(today.sun.dusk)}"
+    reason = match obstacle {
+      :closed_at_dusk => "which isn't open for {last_minutes}"
+      :no_drive => "as there's no drive to it from where you are"
+      :too_far(drive) => "as a drive of {drive} min wouldn't leave {last_minutes}"
+    }
+
+    fail BadOption { message: "--finish can't be {today.sites[site].name}, {reason}" }
+  }
 }
 
 // The position among the day's sites of the one that an option names.
