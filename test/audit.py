@@ -1,6 +1,7 @@
 #!/usr/bin/env python3
 """Makes up counties, plans and replans a day in each with $PROGRAM, and checks what's printed against the files."""
 import collections
+import itertools
 import math
 import os
 import random
@@ -156,6 +157,40 @@ def audit_found(printed, sites, origin):
     assert re.findall(r"Bird [a-j]+", section[1] if section else "") == new
 
 
+def audit_finish(printed, sites, dusk, origin, finish):
+    lines = re.findall(r"^(\S{5})-(\S{5}) +\d+ min  (.*)", printed, re.M)
+    start, end, what = lines[-1]
+    assert re.fullmatch(rf"Stop \d+: {finish}", what) and minutes_of(start) + 5 <= minutes_of(end) == dusk, what
+
+    # The only wait is for the site to open.
+    arrival = max([origin.time] + [minutes_of(end) for _, end, what in lines[:-1] if what != "Wait"])
+    assert minutes_of(start) == max(arrival, opening_for_dusk(sites[finish], dusk)), what
+    assert not re.search(rf"\b{finish}\b", printed.partition("Left out")[2])
+
+
+def opening_for_dusk(site, dusk):
+    return next((opens for opens, closes in site.hours if opens <= dusk - 5 and dusk <= closes), None)
+
+
+def drive_time(sites, drives, here, there):
+    """The listed time, or else the quickest chain of them that passes no nesting closure."""
+    both_ways = {(b, a): minutes for (a, b), minutes in drives.items()} | drives
+    quickest = {name: 0 if name == here else math.inf for name in sites}
+    for _ in sites:
+        for (a, b), minutes in both_ways.items():
+            if not sites[b].is_nesting:
+                quickest[b] = min(quickest[b], quickest[a] + minutes)
+    return both_ways.get((here, there), quickest[there])
+
+
+def can_finish(county, origin, finish):
+    sites, drives, almanac = county
+    dusk = almanac.suns[DATE][1]
+    drive = drive_time(sites, drives, origin.site, finish) if origin.site else 0
+    is_open = not sites[finish].is_nesting and opening_for_dusk(sites[finish], dusk) is not None
+    return is_open and origin.time + drive + 5 <= dusk
+
+
 def audit_chances(printed, sites, almanac, origin):
     """Works out every printed chance again, for the printed stops."""
     stops = re.findall(r"^(\S{5})-(\S{5}) +\d+ min  Stop \d+: (.*)\n((?: .*\n)*)", printed, re.M)
@@ -208,18 +243,24 @@ def is_next_door(here, there, drives):
     return drives.get((here, there), drives.get((there, here))) == 0
 
 
-def check_plan(folder, county, origin, effort):
-    sites, drives, almanac = county
+def command(folder, origin, effort, finish):
     replan = ["--now", clock(origin.time), "--at", origin.site] if origin.site else []
+    ending = ["--finish", finish] if finish else []
+    return [os.environ["PROGRAM"], folder, "--date", DATE, "--effort", str(effort)] + replan + ending
+
+
+def check_plan(folder, county, origin, effort, finish=None):
+    sites, drives, almanac = county
     began = os.times().children_user
-    printed = subprocess.check_output(
-        [os.environ["PROGRAM"], folder, "--date", DATE, "--effort", str(effort)] + replan, text=True)
+    printed = subprocess.check_output(command(folder, origin, effort, finish), text=True)
     seconds = os.times().children_user - began
     expected = audit(printed, sites, drives, almanac.suns[DATE][1], origin)
     audit_chances(printed, sites, almanac, origin)
-    if replan:
+    if origin.site:
         audit_found(printed, sites, origin)
-    print(f"{folder} from {clock(origin.time)}: {expected} species in {seconds:.1f} s of CPU")
+    if finish:
+        audit_finish(printed, sites, almanac.suns[DATE][1], origin, finish)
+    print(f"{folder} from {clock(origin.time)} to {finish or 'any site'}: {expected} species in {seconds:.1f} s of CPU")
     return Outcome(expected - len(origin.found), re.findall(r"min  Stop \d+: (.*)", printed), seconds)
 
 
@@ -234,6 +275,24 @@ def check_small(seed, effort):
     return [check_plan(folder, county, origin, effort).species_added for origin in (MIDNIGHT, morning)]
 
 
+def check_finishes(seed):
+    """Asks for each site as the finish, of a whole day and a replan. Returns whether each was planned."""
+    folder, rng = f"finishes-{seed}", random.Random(seed)
+    sites, _, almanac = county = make_county(folder, rng, 2 + seed % 6, 10, 40)
+    origins, planned = [MIDNIGHT], []
+    if open_sites := [name for name, site in sites.items() if not site.is_nesting]:
+        now = almanac.suns[DATE][1] - rng.randint(1, rng.choice([60, 900]))
+        origins.append(make_morning(folder, rng, sites, now, rng.choice(open_sites)))
+    for origin, finish in itertools.product(origins, sites):
+        planned.append(can_finish(county, origin, finish))
+        if planned[-1]:
+            check_plan(folder, county, origin, 1, finish)
+        else:
+            refused = subprocess.run(command(folder, origin, 1, finish), capture_output=True, text=True)
+            assert (refused.returncode, refused.stdout) == (2, "") and "--finish" in refused.stderr, refused
+    return planned
+
+
 def check_lifetime():
     folder, rng = "lifetime", random.Random(0)
     sites, _, _ = county = make_county(folder, rng, 150, 20_000, 300)
@@ -245,10 +304,16 @@ def check_lifetime():
     assert len(morning.found) + replan.species_added > 200
     assert replan.cpu_seconds <= whole_day.cpu_seconds
 
+    # Ending where the best route spends its evening should cost next to nothing.
+    finish = next(name for name in reversed(whole_day.sites_visited) if can_finish(county, MIDNIGHT, name))
+    assert check_plan(folder, county, MIDNIGHT, 10, finish).species_added >= 0.98 * whole_day.species_added
+
 
 if __name__ == "__main__":
     for effort in 1, 10:
         totals = [check_small(seed, effort) for seed in range(24)]
         assert sum(whole_day for whole_day, _ in totals) > 24 * 5
         assert sum(replan for _, replan in totals) > 24
+    planned = [each for seed in range(24) for each in check_finishes(seed)]
+    assert planned.count(True) > 50 and planned.count(False) > 50
     check_lifetime()
