@@ -36,7 +36,8 @@ pub fn best_wishes(today: Day, forecast: Forecast, effort: Size) -> List<Wish> {
 }
 
 // The first tenth of the rounds keep to the district, so that it's seen at its best before it's
-// left.
+// left. They also overlook the last stop at a finish, whose birds could otherwise outweigh the
+// first few stops anywhere else, and keep the route from ever setting out.
 fn anneal(
   today: Day,
   forecast: Forecast,
@@ -46,15 +47,23 @@ fn anneal(
   seed: u64,
 ) -> Candidate {
   var rng = random.new(seed), scorer = Scorer(forecast)
-  var stops = route.lay_out(today, []), score = scorer.score(forecast, stops)
-  var best = Candidate { wishes: [], score }
+  var stops = List<Stop>(), score = 0.0
+  direct = route.lay_out(today, [])
+  var best = Candidate {
+    wishes: [],
+    score: scorer.expected_species(forecast, direct) - cost_of(direct),
+  }
+
   var temperature = first_temperature
   cooling = (last_temperature / first_temperature).pow(1.0 / F64(rounds))
   for round in 0..rounds {
-    allowed = if round < rounds / 10 { district } else { region }
+    is_early = round < rounds / 10
+    allowed = if is_early { district } else { region }
     wishes = allowed.vary(today, forecast, stops, edit rng)
-    new_stops = route.lay_out(today, wishes)
-    new_score = scorer.score(forecast, new_stops)
+    var new_stops = route.lay_out(today, wishes)
+    cost = cost_of(new_stops)
+    if is_early and today.finish is not none { _ = new_stops.pop() }
+    new_score = scorer.expected_species(forecast, new_stops) - cost
     if new_score > best.score { best = Candidate { wishes, score: new_score } }
     if new_score >= score or rng.chance(((new_score - score) / temperature).exp()) {
       stops = new_stops
@@ -84,10 +93,6 @@ fn Scorer.new(forecast: Forecast) -> Scorer {
     missed_one_in: List.filled(species_count, 1.0),
     site_odds: List.filled(species_count, 0.0),
   }
-}
-
-fn Scorer.score(edit self, forecast: Forecast, stops: [Stop]) -> F64 {
-  @expected_species(forecast, stops) - cost_of(stops)
 }
 
 fn Scorer.expected_species(edit self, forecast: Forecast, stops: [Stop]) -> F64 {

@@ -306,3 +306,28 @@ test "joining counties by road never costs more than 2% of the best one's day" (
   joined = planned_total(counties, drive)
   for county in counties { expect joined >= 0.98 * planned_total([county], 0) }
 }
+
+test "a finish's own birds don't keep the route from better sites that are a long drive away" {
+  var site_rows = "home,always\n", drive_rows = "home,coast0,240\n", coast_rows = ""
+  for site in 0..8 {
+    site_rows.add("coast{site},sunrise-dusk\n")
+    if site > 0 { drive_rows.add("coast0,coast{site},5\n") }
+    birds = List.filled_by(6, i => bird_name(100 + 6 * site + i)).join(";")
+    for time in ["08:00", "12:00", "16:00"] {
+      coast_rows.add(yearly(2, "coast{site}", time, birds))
+    }
+  }
+
+  // Home beats any few of the coast's sites, but only around noon.
+  var home_rows = yearly(2, "home", "12:00", List.filled_by(30, i => bird_name(i)).join(";"))
+  for time in ["06:00", "09:00", "15:00", "17:00", "19:00"] {
+    home_rows.add(yearly(20, "home", time, ""))
+  }
+
+  whole_day = may_day(site_rows, drive_rows)
+  today = ending_at(each(whole_day, rest_of(whole_day, "07:00", "home")), "home")
+  forecast = forecast_for(today, home_rows + coast_rows)
+  coast_stops = best_stops(today, forecast_for(today, coast_rows))
+  expect tallied_species(forecast, best_stops(today, forecast))
+    >= 0.98 * tallied_species(forecast, coast_stops)
+}
