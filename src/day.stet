@@ -25,13 +25,31 @@ pub type Day {
   pub readonly finish: Finish? = none,  // This is none if the day may end anywhere.
 }
   claim if @now is some(now) { now.time < @sun.dusk and now.site < @sites.size }
+  claim if @finish is some(finish) {
+    finish.site < @sites.size
+      and is_open_until(@sites[finish.site], finish.opens, @sun.dusk)
+      and has_time_for(@now, @roads, finish.site, @sun.dusk)
+  }
   claim every site in @sites { not nesting.is_in_force(site.nesting, @date) }
   // The roads join these sites, and no others.
   claim @roads.keys.size == @sites.size
   claim every i, site in @sites { @roads.keys[i] == site.key() }
 
+// One of the site's opening periods begins then, and takes in the shortest stay before dusk.
+spec fn is_open_until(site: Site, opens: Int, dusk: Int) -> Bool {
+  opens + shortest_stay <= dusk
+    and any open in site.hours { open.start == opens and dusk <= open.end }
+}
+
+// In a replan, there's a drive to the site that leaves the shortest stay before dusk.
+spec fn has_time_for(now: Now?, ways: Roads, site: Size, dusk: Int) -> Bool {
+  here = now else return true
+  ways.minutes(here.site, site) is some(drive) and here.time + drive + shortest_stay <= dusk
+}
+
 pub fn Day.new(date: Date, sun: Sun, all_sites: [Site], drives: Drives) -> Day {
   claim result.date == date and result.sun == sun and result.now is none
+  claim result.finish is none
   claim identical(result.roads.drives, drives)
 
   // The day has just the sites that have hours and no nesting closure.
@@ -60,6 +78,13 @@ pub type Obstacle = closed_at_dusk | no_drive | too_far(drive: Minutes)
 // Has the day end with a stop at this site. In a replan, call this after `start_from`.
 pub fn Day.finish_at(edit self, site: Size) {
   require site < @sites.size
+  claim identical(self, Day { ..old self, finish: @finish })
+  claim if succeeds { @finish?.site == site }
+
+  // A site is only refused if the birder can't be there, within its hours, for the last minutes.
+  claim succeeds
+    == (has_time_for(@now, @roads, site, @sun.dusk)
+      and any open in @sites[site].hours { is_open_until(@sites[site], open.start, @sun.dusk) })
 
   latest_start = @sun.dusk - shortest_stay
   open = @sites[site].hours.first_where(

@@ -23,6 +23,10 @@ pub data Inputs {
 pub data BadInput { message: Text }
 
 pub fn read_folder(folder: Path, season: Season, request: Request?, finish: Text?) -> Inputs {
+  claim if succeeds and finish is some(name) {
+    result.today.finish is some(end) and result.today.sites[end.site].key() == sites.key_of(name)
+  }
+
   date = season.big_day
   suns = parse_file(folder, "sun.csv", text => sun.parse(text))
   todays_sun = suns.on(date) else fail BadInput { message: "sun.csv has no row for {date}" }

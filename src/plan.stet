@@ -35,6 +35,12 @@ pub fn Plan.new(today: Day, forecast: Forecast, effort: Size) -> Plan {
   claim every stop in result.stops { stop.watch.end - stop.watch.start >= shortest_stay }
   claim route.fits_between(today.start_time(), today.sun.dusk, result.stops)
 
+  // A day with a finish ends there, and nothing comes after that stop.
+  claim if today.finish is some(finish) { route.ends_at(today, finish, result.stops) }
+  claim if today.finish is not none {
+    result.entries.last()?.activity == :watch(result.stops.size - 1)
+  }
+
   // Each drive takes the birder's own time, including the one from where he is now.
   claim result.passed.size == result.stops.size
   claim if result.stops.first() is some(first) { route.is_first_drive(today, first) }

@@ -34,6 +34,10 @@ fn Request.bad_time(self) -> BadOption {
 
 // Has the day end at the site that --finish names.
 pub fn set_finish(name: Str, edit today: Day, all_sites: [Site]) {
+  claim if succeeds {
+    today.finish is some(finish) and today.sites[finish.site].key() == sites.key_of(name)
+  }
+
   site = site_named(name, "--finish", today, all_sites)
   today.finish_at(site) catch obstacle {
     last_minutes = "the last {shortest_stay} minutes before dusk, at {clock.format(today.sun.dusk)}"

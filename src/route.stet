@@ -39,6 +39,16 @@ pub spec fn is_first_drive(today: Day, first: Stop) -> Bool {
   }
 }
 
+// The last stop is at the finish. It runs until dusk, from when the birder gets there or else from
+// when the site opens.
+pub spec fn ends_at(today: Day, finish: Finish, stops: [Stop]) -> Bool {
+  last = stops.last() else return false
+  departure = if stops.size == 1 { today.start_time() } else { stops[stops.size - 2].watch.end }
+  last.site == finish.site
+    and last.watch.start == max(departure + last.drive, finish.opens)
+    and last.watch.end == today.sun.dusk
+}
+
 // Starts each visit as early as it can. One that would run past closing time or dusk is cut short,
 // and one that can't be reached or has no room is left out. If the day has a finish, the route ends
 // there, whatever the wishes.
@@ -50,6 +60,8 @@ pub fn lay_out(today: Day, wishes: [Wish]) -> List<Stop> {
   claim every i in 1..result.size {
     today.roads.minutes(result[i - 1].site, result[i].site) == result[i].drive
   }
+
+  claim if today.finish is some(finish) { ends_at(today, finish, result) }
 
   // The birder is never in two places at once.
   claim every i in 0..result.size {
