@@ -24,6 +24,7 @@ made up:
                  *Red Knot 62%, Least Sandpiper 36%, Osprey 12%
 
 - `--now TIME --at SITE` [replans the rest of the day](#replanning).
+- `--finish SITE` [ends the day at that site](#choosing-where-the-day-ends).
 - `--season DAYS` uses the checklists within that many days of the date, in any year (21 by default).
 - `--effort N` sets how long to search (10 by default). That takes a second or two for 30 sites, and
   5 to 20 seconds for 150. The same files always give the same plan.
@@ -94,6 +95,26 @@ it:
   every other bird. If those at a site built up odds of s, the next there, with odds of f, has the
   chance f / (1 + s + f). Other sites are unaffected.
 
+## Choosing where the day ends
+
+`--finish SITE` ends a whole day's plan or a replan with a stop at that site. The earlier stops are
+chosen to find the most species with that ending, and may include another visit there.
+
+    tmp/bigday example --date 2027-05-15 --finish "Town Park"
+
+    ...
+    19:55-20:30    35 min  Drive to Town Park via Mill Pond
+    20:30-20:35     5 min  Stop 10: Town Park
+                 +0.0 species, 43.0 so far
+
+- The last stop runs until dusk, and lasts at least 5 minutes. It begins when you get there, or at
+  midnight if it's a whole day's only stop. If the site isn't yet open for the evening, you wait.
+- Its birds count as at any stop, but it's made even if it adds nothing. So your own garden can be in
+  sites.csv and drives.csv, with no checklists.
+- It exits with 2 if the site isn't in sites.csv, is closed for nesting, or isn't open for the last 5
+  minutes before dusk. So does a replan if there's no drive to it from where you are, or if that
+  drive leaves less than 5 minutes.
+
 ## How chances are estimated
 
 For each site and quarter hour, a checklist counts for more the closer it is in time from sunrise,
@@ -114,8 +135,8 @@ at dusk.
 
 ## Limits that could surprise you
 
-- The day begins at the first stop and ends at the last, so the drives from home and back aren't in
-  it. It has no breaks for meals or rest.
+- The day begins at the first stop and ends at the last, so the drive from home isn't in it, and nor
+  is the drive back unless home is your `--finish`. It has no breaks for meals or rest.
 - A nesting closure closes the road through the site too. But a tide only changes the chances, so one
   that bars the way has to go in the site's hours.
 - There's no list of real species, so a typing slip or an old name is another bird.
@@ -144,14 +165,17 @@ printed. They cover every run that finishes. That a run doesn't crash or hang is
 | No stop is at a site whose nesting closure is in force, including its first and last days, and no drive passes through one. Every other site that opens that day is given to the planner. | Reading the closure's dates, and what makes two sites' names match, are only tested. A drive that you list between two open sites is trusted, since the program has no map. |
 | Each drive takes the time that you listed for it, or else for the way back. If you listed neither, it takes the sum of your times through the sites that it passes, and no other chain through the day's open sites is quicker. That includes a replan's drive from where you are. | Reading drives.csv is only tested. |
 | The drives, waits and visits run from midnight, or in a replan from now, to dusk with no gap or overlap. Every visit is among them, and so is every drive that takes any time. A wait takes no minute from either. | Reading `--now`, and printing them and the totals under them, are only tested. |
+| With `--finish`, the plan ends with a stop at the site of that name, from when you get there, or from when it opens if that's later, until dusk. All of the above holds for that stop too. One of the day's open sites is refused only if its hours, or a replan's drive to it, rule out the last 5 minutes before dusk. | What makes two sites' names match is only tested. So are the exit code, the printing, and that the stay at the end isn't split into two stops. |
 
 `test/audit.py` checks printed plans and replans against their files, for made-up counties of up to
 150 sites and 20,000 checklists. It works out each printed chance, target and star again by
 `test/model.py`, a plain version of the estimates. That shows that they follow the method above, but
 nobody has yet compared them with a real big day. In the largest county, it also checks that a
-replan from 09:30 takes no longer than the whole day's plan.
+replan from 09:30 takes no longer than the whole day's plan. In some small ones, it asks for every
+site as the finish, and checks each ending and each refusal.
 
-A plan with no stops would satisfy the proofs, so finding a good route is only tested. The search
-may miss the very best one. On small cases it's tested against every route on a ten-minute grid. On
-large ones, searches of different effort end up within a percent or two of one another. Where up to
-four groups of sites are a long drive apart, it's tested to come within 2% of the best group alone.
+A plan with no stops, or none but the finish, would satisfy the proofs, so finding a good route is
+only tested. The search may miss the very best one. On small cases it's tested against every route on
+a ten-minute grid, with a finish and without. On large ones, searches of different effort mostly end
+up within a percent or two of one another, though we've seen 5%. Where up to four groups of sites are
+a long drive apart, a day with no finish is tested to come within 2% of the best group alone.

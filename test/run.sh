@@ -25,6 +25,10 @@ grep -q '= 665, 09:30 to dusk' replan
 grep -q '^  Wild Turkey$' replan
 if grep -E 'Killdeer|Mallard' replan; then exit 1; fi
 
+# This is the finish in README.md.
+"$PROGRAM" "$example" --date 2027-05-15 --finish "Town Park" > ending
+grep ' min  ' ending | tail -n 1 | grep -q -- '-20:35 .* Stop [0-9]*: Town Park$'
+
 code=0
 "$PROGRAM" missing --date 2027-05-15 2> error || code=$?
 [ "$code" = 2 ]
