@@ -27,8 +27,9 @@
 - A visit lasts at least 5 minutes. A site can be visited more than once, and an unbroken stay is one
   visit. But a replan's first stop is a visit of its own, even if I stay on where I am.
 - A stop doesn't begin before its site first offers a bird, or end after it last does. In a replan
-  that goes by the birds and the hours that are left. It may run through idle hours in between. The last
-  stop of a plan with `--finish` is exempt, but an earlier visit to that site isn't.
+  that goes by the birds and the hours that are left. It may run through idle hours in between.
+- The last stop of a plan with `--finish` may begin or end when its site offers no bird, but an
+  earlier visit to that site may not.
 - Between routes that are all but equal, fewer stops and less driving win.
 - A target is a bird that the stop adds at least 10% to. Long shots of 1% or more make a short list
   up to three.
