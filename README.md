@@ -151,21 +151,29 @@ at dusk.
 
 ## What's proved, and what's tested
 
-The proofs begin once the files' cells have been read, and end at the finished plan, before it's
-printed. They cover every run that finishes. That a run doesn't crash or hang is only tested.
+The proofs are about the plan, before it's printed. These are only tested, for every rule below:
 
-| Proved | Where the proof stops |
+- Reading your files and options, and handing what was read to the planner. That includes hours,
+  closure dates, which rows make up a checklist, and which entries count as a bird found.
+- Whether two names mean the same site or the same bird. Two different names for one bird count as
+  two.
+- Everything that's printed, including the totals, and the exit codes.
+- That good files and options are accepted, and that a run doesn't crash or hang.
+
+| Proved | Only tested |
 |-|-|
-| A species adds at most one to the expected total, and no two species have names that match. | Splitting a cell into names, and what makes two names match, are only tested. Two different names for one bird count as two. |
-| A bird that you've found adds exactly one to the expected total. No stop gains by it or has it as a target, and it never hangs on a visit. No new bird's name matches another's, in either file. | Which of today.csv's entries count as found is only tested. So is printing "so far". |
-| Each stop adds its own chance times the part that earlier stops missed. That chance comes from the estimates for its site, over the minutes of that visit and of any earlier ones there, including today's. | The estimates' values are only tested. So are reading today's visits, and that on a given route, time spent missing a bird never raises its total chance. |
-| No bird is counted at a stop, made its target or said to hang on it, unless one of your checklists has it at that site. | Which rows make up a checklist is only tested. So is leaving out an entry with a `?` or a count of 0, and which of the birds get named. |
-| If a site has a bird only on twilight lists, its estimate is zero for each quarter hour that none of those overlaps. | Which lists are twilight lists, lining them up by sunrise, and adding up the quarter hours of a visit are only tested. So is that a twilight list changes no other chance outside its quarter hours, and that a miss never raises a chance. |
-| Every visit lies within one of its site's opening periods, lasts at least 5 minutes and ends by dusk. Joining periods that overlap adds no minute and loses none. | Reading the hours is only tested. |
-| No stop is at a site whose nesting closure is in force, including its first and last days, and no drive passes through one. Every other site that opens that day is given to the planner. | Reading the closure's dates, and what makes two sites' names match, are only tested. A drive that you list between two open sites is trusted, since the program has no map. |
-| Each drive takes the time that you listed for it, or else for the way back. If you listed neither, it takes the sum of your times through the sites that it passes, and no other chain through the day's open sites is quicker. That includes a replan's drive from where you are. | Reading drives.csv is only tested. |
-| The drives, waits and visits run from midnight, or in a replan from now, to dusk with no gap or overlap. Every visit is among them, and so is every drive that takes any time. A wait takes no minute from either. | Reading `--now`, and printing them and the totals under them, are only tested. |
-| With `--finish`, the plan ends with a stop at the site of that name, from when you get there, or from when it opens if that's later, until dusk. All of the above holds for that stop too. One of the day's open sites is refused only if its hours, or a replan's drive to it, rule out the last 5 minutes before dusk. | What makes two sites' names match is only tested. So are the exit code, the printing, and that the stay at the end isn't split into two stops. |
+| A species adds at most one to the expected total, however many stops offer it. No species is listed twice, within or across checklists.csv and today.csv. | |
+| A bird that you've found today adds exactly one. It's never a target again, and never hangs on a visit. | |
+| Each stop adds its chance of a bird times the part that earlier stops missed. That chance comes from the site's estimates for the minutes of that visit, allowing for earlier visits there, including today's. | The estimates themselves, and adding them up over a visit. That a miss, on a checklist or today, never raises a bird's chance. |
+| No bird is counted at a stop, made its target or said to hang on it, unless one of your checklists has it at that site. | Which of those birds get named or starred. That an entry with a `?` or a count of 0 is left out. |
+| A bird that a site has only on twilight lists gets an estimate of zero in each quarter hour that none of them overlaps. | Which lists are twilight lists, and lining them up by sunrise. That each estimate is used for the right bird and time. That a twilight list changes no other chance outside its quarter hours. |
+| Every visit is within the site's opening hours, lasts at least 5 minutes and ends by dusk. | That periods which touch or overlap are treated as one. |
+| No stop is at a site that's closed for nesting, even on the closure's first or last day, and no drive passes through one. | |
+| Each drive takes the time that you listed for it, or else for the way back. If you listed neither, it's the quickest chain of your drives that passes no site closed for nesting or all day. That includes a replan's first drive. | |
+| The drives, waits and visits fill the time from midnight, or in a replan from now, to dusk, with no gap or overlap. No visit or drive is left out or shortened by a wait. | |
+| With `--finish`, the last stop is at that site and runs until dusk. It begins when you get there, or when the site opens if that's later. The rules above hold for it too. Once the name has been found among the sites that open that day, it's refused only if the hours or a replan's drive rule out the last 5 minutes before dusk. | Finding the site by its name. That the stay at the end isn't split into two stops. |
+
+The program has no map, so it trusts that a drive which you list passes through no nesting closure.
 
 `test/audit.py` checks printed plans and replans against their files, for made-up counties of up to
 150 sites and 20,000 checklists. It works out each printed chance, target and star again by
@@ -174,8 +182,10 @@ nobody has yet compared them with a real big day. In the largest county, it also
 replan from 09:30 takes no longer than the whole day's plan. In some small ones, it asks for every
 site as the finish, and checks each ending and each refusal.
 
-A plan with no stops, or none but the finish, would satisfy the proofs, so finding a good route is
-only tested. The search may miss the very best one. On small cases it's tested against every route on
-a ten-minute grid, with a finish and without. On large ones, searches of different effort mostly end
-up within a percent or two of one another, though we've seen 5%. Where up to four groups of sites are
-a long drive apart, a day with no finish is tested to come within 2% of the best group alone.
+Finding a good route is only tested, since a plan with no stops, or none but the finish, would
+satisfy the proofs. On small cases the search is tested against every route on a ten-minute grid,
+with a finish and without. Where up to four groups of sites are a long drive apart, a whole day with
+no finish is tested to come within 2% of the best group alone. On large cases, searches of different
+effort mostly end up within a percent or two of one another. But when the best route has a drive of
+hours to a group of small sites, we've seen a whole day fall 8% short, and a replan over 20%
+(REVIEWS.md). A higher `--effort` may help.
