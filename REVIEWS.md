@@ -92,3 +92,73 @@ These follow README.md or NOTES.md, or neither rules them out, but they could hu
 - **Limits that you've already accepted** are as README.md says. An owl on a half-dark list from 20:05
   gets 47% from 12:00 to 15:00. A Ruff on one 5-minute list gets 99%. A bare `1:30` in today.csv is the
   night. An unquoted `Sora, Mallard` before another column loses the Mallard.
+
+## 2027-01-09, a second look, at 2072589
+
+Runs have the date, sunrise and dusk above, unless they say otherwise. I didn't retry the three bugs
+above, and no code has changed since.
+
+**Tried:** tide tables of one to five turns a day, sites that open several times a day, lists of up
+to 24 hours, the `count` column, encodings and line endings, odd options, a full disk, and big days
+on January 1, on February 29 and just after the clocks change. 500 made-up counties had drives of 0
+minutes and sunrise or dusk at midnight among them. Each was also replanned from 00:00, and planned
+with every site always open, and no search fell more than 3% and 0.15 species short of another that
+it could have matched. 400 sites with 60,000 checklists took 41 s, and the example's plan is the
+same on one core as on four. I saw no panic or hang, and two more bugs.
+
+### Bug 4. Where there's one high and one low a day, it invents a low tide and sends me to it
+
+Much of the Gulf coast has such tides. This table is complete, and runs on into the next day:
+
+    printf 'date,sunrise,dusk\n2027-05-15,05:40,20:35\n' > sun.csv
+    printf 'site,hours,nesting,tide\nFlats,18:45-19:45,no,low\n' > sites.csv
+    echo from,to,minutes > drives.csv
+    printf 'site,date,time,minutes,species\nFlats,2026-05-15,18:30,60,Dunlin\n' > checklists.csv
+    printf 'date,time,tide\n2027-05-15,00:30,low\n2027-05-15,13:00,high\n2027-05-16,01:20,low\n' > tides.csv
+
+The stop from 18:45 to 19:45 is printed with **tide low** and Dunlin **65%**. It's halfway from the
+13:00 high to the 01:20 low, six hours from either, so it should say "tide falling", with a much
+lower chance. If that low is moved to 23:59 on the 15th, which is only 81 minutes sooner, the same
+stop gets "tide falling" and 28%. README.md asks for each high and low, and NOTES.md says that a stop
+shows the tide at each end. Nothing says that there have to be four a day, and there's no warning.
+
+It happens in the morning too. With a low at 21:40 on the 14th, a high at 11:50 and a low at 23:00,
+a stop from 05:00 to 08:30 is "tide low to rising", though it begins over seven hours after the low.
+With the flats always open and a wood to choose from, both tables gave a route that's timed for the
+low that isn't there, with shorebirds at about 80%.
+
+### Bug 5. An eleven-hour stop that can find nothing
+
+sites.csv has `Marsh,sunrise-17:00; 19:00-dusk,no,`, and the checklists are:
+
+    Marsh,2026-05-15,22:00,30,Barred Owl
+    Marsh,2026-05-14,20:00,90,Woodcock
+
+The plan has **Stop 1 from 05:40 to 17:00**, with `+0.0 species` and no targets, and then Stop 2 from
+19:00 for the Woodcock at 44%. Neither bird has any chance during Stop 1. It should wait until 19:00
+and make one stop, as it does if the hours are just `19:00-dusk`, for the same 44%. NOTES.md says
+that fewer stops win between routes that are all but equal. No bird is lost, but 680 minutes of rest
+are printed as watching.
+
+### For the owner to decide
+
+- **Near high tide can beat low tide, for a low-tide bird.** Flats has 100 hour-long lists from 07:30,
+  all at low tide and all with a Dunlin. On the example's day (high 07:35, low 13:45), an hour from
+  09:00, "tide high to falling", gets 61%, and the hour around low water gets 23%. With ten lists
+  it's 13% and 23%. So the more I've been at low tide, the further from it I'm sent. Should the tide
+  outweigh the hour at a tidal site?
+- **The `count` column.** Only a plain `0` is a miss. With `0.0`, `00`, `?` or `1?` there, the bird is
+  a sure find, and gets 95% from a day's stay. So does `Sora (00)`. Does rule 9 cover these? Likewise
+  only `0` in `All Obs Reported` marks a list as incomplete, and `FALSE` doesn't.
+- **When the clocks change.** If sun.csv has only 2027-03-20, with sunrise at 07:00, a Cardinal heard
+  from 05:45 to 06:10 on March 5, at first light by winter time, is taken for a night bird. It gets
+  96% from midnight to 06:15, and then the plan stops watching.
+- **A site that's never open for its birds** isn't under "Left out". With only a 03:00 owl list, and
+  hours of `sunrise-dusk`, neither the site nor the owl is mentioned.
+- **Last year's today.csv** counts in full, even if it has a `date` column that says 2026, as an eBird
+  export does. And a replan doesn't say that it found no today.csv, so `Today.csv` may just give
+  "0 species found".
+- **Long lists are undervalued.** If 4 of 10 lists from 06:00 to 18:00 had a Sora, that very visit gets
+  25%, and not README.md's 38%. A bird on an overnight list, from 16:00 for 18 hours, gets 21% from
+  the whole day.
+- **A closure from `Dec 1 to Feb 28`** leaves the site open on February 29.
