@@ -1,10 +1,7 @@
 # Notes
 
 ## Open questions
-- What if the `--finish` site is closed? The ticket has its stop run from when I get there until dusk,
-  but rules 3 and 4 outrank that. So we exit with 2 if it's closed for nesting, or isn't open for the
-  last 5 minutes before dusk. If I get there before it opens for that last stretch, I wait. Should a
-  team be able to gather outside a shut gate? For now that takes a site of its own in sites.csv.
+None.
 
 ## Rules that must always hold
 1. A species adds at most one to my expected total, however many stops offer it.

@@ -113,7 +113,7 @@ chosen to find the most species with that ending, and may include another visit 
   sites.csv and drives.csv, with no checklists.
 - It exits with 2 if the site isn't in sites.csv, is closed for nesting, or isn't open for the last 5
   minutes before dusk. So does a replan if there's no drive to it from where you are, or if that
-  drive leaves less than 5 minutes.
+  drive leaves less than 5 minutes. To gather outside a shut gate, list that spot as a site of its own.
 
 ## How chances are estimated
 
