@@ -913,3 +913,36 @@ test "a whole day's only stop begins at midnight, or else when the finish opens"
       .contains("\n\n00:00-18:00  1080 min  Wait\n18:00-20:35   155 min  Stop 1: Marsh\n")
   })
 }
+
+test "a bird from one short dawn list is a long shot in the afternoon" with scenarios {
+  with_tool(() => {
+    planned = plan_from(
+      "Woods,15:00-16:00,no,\n",
+      "Woods,2026-05-01,06:00,5,Wood Thrush\n"
+        + List
+          .filled_by(9, i => "Woods,2026-05-{(i + 2).zero_pad(2)},06:00,60,Ovenbird\n")
+          .join(""),
+    )
+    expect planned == success("""
+      Big day: Saturday 15 May 2027
+      Sunrise 05:40, dusk 20:35
+      Expected: 0.3 species, judging by 10 checklists
+
+      Each bird has the chance that this stop is where you first find it.
+      A * marks one that hangs on that visit.
+
+      00:00-15:00   900 min  Wait
+      15:00-16:00    60 min  Stop 1: Woods
+                   +0.3 species, 0.3 so far
+                   *Ovenbird 23%, *Wood Thrush 3%
+      16:00-20:35   275 min  Wait
+
+      Minutes: 60 watching + 0 driving + 1175 waiting = 1235, midnight to dusk
+
+      Species that hang on a single visit, with their chance for the whole day
+        Stop 1: Woods, 15:00-16:00
+          Ovenbird 23%, Wood Thrush 3%
+
+      """)
+  })
+}
