@@ -127,6 +127,26 @@ test "missing a bird never makes it more likely than not going, or than finding 
   }
 }
 
+type MorningStart = Int where 6 * 60 <= it <= 8 * 60
+type WalkLength = Int where 1 <= it <= 240
+type Walks = List<(MorningStart, WalkLength)> where it.size <= 8
+
+test "a bird that I found one morning is likelier at that hour than late in the day" (
+  find: (MorningStart, WalkLength),
+  misses: Walks,
+) {
+  (start, minutes) = find
+  pasts = misses.map(miss => Past { start: miss.0, minutes: miss.1, has_sora: false })
+  rates = sora_rates(false, pasts + [Past { start, minutes, has_sora: true }])
+  all_minutes = pasts.sum(past => Int(past.minutes)) + minutes
+  for guess in rates[helpers.at("18:00") / slot_minutes..] {
+    expect guess < rates[(start + minutes / 2) / slot_minutes]
+
+    // It's 0.3 of a find in all the minutes that I spent there, however short its own list was.
+    expect (guess * F64(all_minutes) - 0.3).abs() < 1e-4
+  }
+}
+
 type Sunrise = Int where 0 <= it < 720
 type Dusk = Int where 720 <= it <= clock.minutes_per_day
 type Stretch = Int where 0 <= it <= 720
