@@ -33,8 +33,8 @@ None.
 - A species hangs on a visit if skipping it would lose over four fifths of that species' chance.
   Those under 1% for the day aren't named.
 - On the big day, night ends 45 minutes before sunrise, to the nearest quarter hour.
-- At an hour that no checklist is near, a site's birds get a small chance, if the light is the same.
-  It's shared among the lists that count then, which include a twilight list in its quarter hours.
+- The lists that share the small chance at an hour with no list near are those that count then, which
+  include a twilight list in its quarter hours.
 - A past date that isn't in sun.csv uses the closest day of the year that is.
 - One tide table serves every site. A tidal stop shows the tide at each end, and each high and low
   between them.

@@ -125,6 +125,10 @@ that missed a bird never raises its chance. Coming back to a site is like stayin
 different sites are taken as independent. Weather isn't known, so a poor day will be poor everywhere
 at once.
 
+At an hour with no list near, a site's birds get a small chance, if the light is the same. That's a
+guess, and the lists share it in proportion to their minutes. So a Wood Thrush on one dawn list of 5
+minutes, among nine of 60 that missed it, gets 9% for an hour at dawn and 3% for one in the afternoon.
+
 Daylight runs from 45 minutes before sunrise until dusk, on a list's own date. A list that has some,
 but more than half of its minutes in the dark, is a twilight list. It's lined up with the big day by
 time from sunrise, going round past midnight. In each quarter hour that it overlaps, its finds and

@@ -21,7 +21,8 @@ const slot_count = clock.minutes_per_day / slot_minutes + 1
 const doubt = 0.5
 
 // At an hour that no checklist is near, all of a site's checklists together count for this much of
-// one. It doesn't grow with their number, as a hundred dawns say no more about noon than ten do.
+// one, which they share in proportion to their minutes. It doesn't grow with their number, as a
+// hundred dawns say no more about noon than ten do.
 const off_hour_evidence = 0.15
 
 // `found` has the positions of the species that the birder has already found, and `outlooks` has
@@ -161,8 +162,12 @@ fn estimate_odds_per_minute(
   }
 
   var rates = List.filled(species_count, 0.0)
-  relevant_count = evidence.count(past => past.conditions.speaks_for(now))
-  if relevant_count == 0 { return rates }
+  var relevant_minutes = 0
+  for past in evidence {
+    if past.conditions.speaks_for(now) { relevant_minutes += past.conditions.minutes }
+  }
+
+  if relevant_minutes == 0 { return rates }
 
   // A miss gets no off-hour weight, or each new one would water down those before it.
   var all_minutes = 0.0, hit_minutes = List.filled(species_count, 0.0)
@@ -174,7 +179,8 @@ fn estimate_odds_per_minute(
 
   for past in evidence {
     if not past.conditions.speaks_for(now) { continue }
-    weight = now.likeness(past.conditions, off_hour_evidence / F64(relevant_count))
+    one_part_in = F64(relevant_minutes) / F64(past.conditions.minutes)
+    weight = now.likeness(past.conditions, off_hour_evidence / one_part_in)
     doubted_minutes = doubt * F64(past.conditions.minutes)
     for position in past.found {
       rates[position] += weight / (all_minutes - hit_minutes[position] + doubted_minutes)

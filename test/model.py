@@ -64,9 +64,11 @@ def odds_per_minute(almanac, usual_tide, evidence, time):
             by_tide = bell(min(gap, 1 - gap), 0.12)
         weighed.append((by_hour, by_tide, minutes, birds))
 
+    all_minutes = sum(minutes for _, minutes, _ in alike)
+
     def odds_of(bird):
         missed_for = sum(by_hour * by_tide * minutes for by_hour, by_tide, minutes, birds in weighed if bird not in birds)
-        return sum(max(by_hour, 0.15 / len(alike)) * by_tide / (missed_for + minutes / 2)
+        return sum(max(by_hour, 0.15 * minutes / all_minutes) * by_tide / (missed_for + minutes / 2)
                    for by_hour, by_tide, minutes, birds in weighed if bird in birds)
 
     return {bird: odds_of(bird) for bird in set().union(*(birds for _, _, birds in alike))}
