@@ -26,3 +26,67 @@ test "a turn that's missing, out of order or unknown is refused" {
   row = each("23:00,low", "17:00,high", "01:00,high", "23:00,slack")
   expect parse("{one_day}2027-05-15,{row}\n") fails sheet.Mistake { line: 5, .. }
 }
+
+data ListedDay { is_high_first: Bool, times: List<Minutes> } where times.size <= 5
+type ThreeDays = (ListedDay, ListedDay, ListedDay)
+
+const three_dates = ["2026-12-31", "2027-01-01", "2027-01-02"]
+
+// A table of three dates running, any of which may have no turns.
+fn table_of(days: ThreeDays) -> TideTable {
+  var text = "date,time,tide\n"
+  for i, day in [days.0, days.1, days.2] {
+    for count, time in Set.of(day.times).keys().sorted() {
+      stage = if (count % 2 == 0) == day.is_high_first { "high" } else { "low" }
+      text.add("{three_dates[i]},{clock.format(time)},{stage}\n")
+    }
+  }
+
+  parse(text)
+}
+
+test "on a date in the table, the tide turns only when the table says, or at midnight" (
+  days: ThreeDays,
+) {
+  tide_table = table_of(days)
+  for day in three_dates.map(text => date(text)) {
+    turns = tide_table.on(day)
+    if turns.is_empty() { continue }
+    var before = tide_table.phase(day, 0) else panic("that date has tides")
+    for time in 1..1440 {
+      phase = tide_table.phase(day, time) else panic("that date has tides")
+      if turns.first_where(turn => turn.time == time) is some(turn) {
+        expect phase == turn.stage.phase
+      } else {
+        expect before < phase < 1.0 and (before < 0.5) == (phase < 0.5)
+      }
+
+      before = phase
+    }
+  }
+}
+
+test "the tide moves evenly through midnight, from a high to a low or a low to a high" (
+  days: ThreeDays,
+) {
+  tide_table = table_of(days)
+  (today, tomorrow) = (date(three_dates[0]), date(three_dates[1]))
+  last = tide_table.on(today).last() else return
+  first = tide_table.on(tomorrow).first() else return
+  if last.stage == first.stage { return }
+  length = 1440 + first.time - last.time
+  for time in last.time..last.time + length {
+    expect tide_table.phase(today, time)
+      == last.stage.phase + F64(time - last.time) / F64(2 * length)
+  }
+}
+
+// A checklist that begins before midnight may have its middle after it.
+test "a time past a date's end has the next date's tide, if that's listed" (days: ThreeDays) {
+  tide_table = table_of(days)
+  (today, tomorrow) = (date(three_dates[0]), date(three_dates[1]))
+  if tide_table.on(today).is_empty() or tide_table.on(tomorrow).is_empty() { return }
+  for time in 0..=720 {
+    expect tide_table.phase(today, 1440 + time) == tide_table.phase(tomorrow, time)
+  }
+}
