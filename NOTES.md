@@ -19,6 +19,7 @@ None.
 10. A bird that I've found today counts exactly once, and is never a target again.
 11. On a given route, time spent missing a bird today never raises its total chance.
 12. A plan that's printed with `--finish` ends at dusk, with a stop at that site.
+13. On a date in my tide table, the tide turns only when the table says, or at midnight.
 
 ## Other rules
 - A visit lasts at least 5 minutes. A site can be visited more than once, and an unbroken stay is one
@@ -38,6 +39,8 @@ None.
 - A past date that isn't in sun.csv uses the closest day of the year that is.
 - One tide table serves every site. A tidal stop shows the tide at each end, and each high and low
   between them.
+- A checklist's tide is that at its middle. If its date is in tides.csv and its middle is past
+  midnight, that's the next date's tide, or if that date isn't listed, the tide keeps its pace.
 - Checklist rows with the same site, date, time and minutes are one checklist.
 - Rows are skipped, and counted under "Left out", if they're after the big day, out of season, at an
   unlisted site, untimed, or marked by eBird as incomplete.

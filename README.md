@@ -46,7 +46,7 @@ written `2027-05-15`, and times `17:30` or `5:30 PM`, by the local clock.
 | checklists.csv | `site`, `date`, `time`, `minutes`, `species` | Put `;` between species, and not commas, or give each a row. A count or a remark goes in parentheses after the whole name, as in `Sora (2 heard)`. `Sora 2`, `Sora heard` and `Sora seen` are refused. Include the outings that found nothing. The headings of eBird's "My Data" export work too, and a 0 in its `count` column is read as `(0)`. |
 | drives.csv | `from`, `to`, `minutes` | A drive goes both ways, unless you list the way back. Any that you leave out is the quickest chain of the others. |
 | sun.csv | `date`, `sunrise`, `dusk` | It needs the big day. Rows for past dates line the checklists up better. |
-| tides.csv | `date`, `time`, `tide` | Each `high` and `low`. It needs the big day if an open site is tidal. A past checklist whose date isn't here is taken to be at the site's usual tide. |
+| tides.csv | `date`, `time`, `tide` | Each `high` and `low`. It needs the big day if an open site is tidal. List the days on either side too ([why](#limits-that-could-surprise-you)). A past checklist whose date isn't here is taken to be at the site's usual tide. |
 
 Four kinds of remark are understood: one with a `?` in it, one that's just `0`, and one that has
 `hybrid` or `domestic` anywhere in it, even `Mallard (with 2 domestic ducks)`. An entry with any of
@@ -143,6 +143,10 @@ at dusk.
   is the drive back unless home is your `--finish`. It has no breaks for meals or rest.
 - A nesting closure closes the road through the site too. But a tide only changes the chances, so one
   that bars the way has to go in the site's hours.
+- The tide moves evenly from each turn to the next, and from a date's last to the next date's first
+  if one is high and the other low. Otherwise the missing turn before a date's first or after its
+  last is a guess. It's about six hours away, or at that midnight if six hours would be within the
+  date. So list the days on either side of the big day, and of any checklist's date in tides.csv.
 - There's no list of real species, so a typing slip or an old name is another bird.
 - A real name with the word "Heard" is refused too, so write `HeardIsland Shag`.
 - A lucky sighting has no cap. A Ruff on a site's only checklist, of five minutes, gets 99% from a

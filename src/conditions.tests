@@ -2,7 +2,9 @@ import ./helpers { date }
 
 fn past(day: Str, start: Str, minutes: Minutes, usual_tide: tides.Stage? = none) -> Conditions {
   suns = sun.parse("date,sunrise,dusk\n2027-05-15,06:00,20:00\n2026-04-25,06:30,19:30\n")
-  tide_table = tides.parse("date,time,tide\n2026-04-25,09:00,high\n")
+  tide_table = tides.parse(
+    "date,time,tide\n2026-04-25,09:00,high\n2025-04-25,13:00,high\n2025-04-26,01:20,low\n"
+  )
   site = Site { name: "a", hours: [], usual_tide }
   outing = Outing { site: site.key(), date: date(day), start: helpers.at(start), minutes }
   during(outing, site, suns, tide_table)
@@ -32,6 +34,12 @@ test "a past tide is looked up, or else taken to be the usual one" {
   expect past("2026-04-25", "08:30", 60, :low).tide_phase == 0.5
   expect past("2026-04-26", "08:30", 60, :rising).tide_phase == 0.25
   expect past("2026-04-25", "08:30", 60).tide_phase is none
+}
+
+test "a past tide goes by the dates on either side too" {
+  expect past("2025-04-25", "18:40", 60, :low).tide_phase == 0.75
+  expect past("2025-04-25", "23:20", 240, :high).tide_phase == 0.0
+  expect past("2025-04-26", "00:13", 60, :high).tide_phase == 0.975
 }
 
 test "likeness falls with the hour, and wraps round midnight" {

@@ -221,9 +221,9 @@ test "a twilight list goes round past midnight, and the tide weighs it" {
   expect percent(late, "Owl", [span("00:00", "00:30")]) == 18.0  // 30 minutes in 30 + 280 / 2
   expect percent(late, "Owl", [span("00:30", "19:45")]) == 0.0
 
-  // The big day's tide is a sixth of a cycle past high water then, so the list counts for 0.38.
+  // The big day's tide is 0.27 of a cycle past high water then, so the list counts for 0.08.
   owl = "marsh,2026-05-15,04:35,45,Owl\n"
   visit = [span("04:30", "05:15")]
   expect percent(marsh(owl), "Owl", visit) == 67.0
-  expect percent(forecast_for(may_day("marsh,always,,high\n"), owl), "Owl", visit) == 43.0
+  expect percent(forecast_for(may_day("marsh,always,,high\n"), owl), "Owl", visit) == 14.0
 }

@@ -104,7 +104,7 @@ test "a site that opens at sunrise waits for the big day's own sunrise" with sce
 
     printed = plan_for("2027-05-15").stdout
     expect printed.contains("05:45-12:00   375 min  Stop 1: Flats\n")
-    expect printed.contains("tide high to low\n") and not printed.contains("Left out")
+    expect printed.contains("tide falling to low\n") and not printed.contains("Left out")
   })
 }
 

@@ -1,6 +1,6 @@
 // The state of the tide at any time, from the highs and lows in tides.csv.
 import time { Date }
-import ./clock { Minutes }
+import ./clock { Minutes, minutes_per_day }
 import ./sheet { Sheet }
 
 // A phase is a place in the tide's cycle, from 0 at low water round to 1 at the next low water.
@@ -16,7 +16,7 @@ pub data Turn { time: Minutes, stage: Stage }
 // Each date's turns are in order of time, and are high and low by turns.
 pub type TideTable { by_date: Map<Date, List<Turn>> = Map() }
 
-const mean_cycle_minutes = 745.0
+const mean_minutes_between_turns = 372.5
 
 pub fn TideTable.empty() -> TideTable { TideTable {} }
 
@@ -50,19 +50,50 @@ pub fn TideTable.on(self, date: Date) -> List<Turn> { @by_date.get(date) else []
 // that has no tides listed.
 pub fn TideTable.phase(self, date: Date, time: Int) -> F64? {
   turns = try @by_date.get(date)
-  passed = turns.partition_point(turn => turn.time <= time)
-  from = turns[max(passed - 1, 0)]
-
-  // Before the day's first turn and after its last, the tide is taken to keep its mean pace.
-  is_between_turns = 0 < passed < turns.size
-  cycle = if is_between_turns {
-    2.0 * F64(turns[passed].time - from.time)
-  } else {
-    mean_cycle_minutes
+  if time >= minutes_per_day and date.plus_days(1) is some(next) and @by_date.has(next) {
+    return @phase(next, time - minutes_per_day)
   }
 
-  phase = from.stage.phase + F64(time - from.time) / cycle
+  passed = turns.partition_point(turn => turn.time <= time)
+  (start, start_phase) = if turns.get(passed - 1) is some(turn) {
+    (F64(turn.time), turn.stage.phase)
+  } else {
+    (@time_of_turn_before(date, turns[0]), 0.5 - turns[0].stage.phase)
+  }
+
+  end = if turns.get(passed) is some(turn) {
+    F64(turn.time)
+  } else {
+    @time_of_turn_after(date, turns[passed - 1])
+  }
+
+  phase = start_phase + (F64(time) - start) / (2.0 * (end - start))
   phase - phase.floor()
+}
+
+// When the tide turned before a date's first turn, in minutes from that date's start. If the table
+// doesn't say, it's a guess, which is never within the date.
+fn TideTable.time_of_turn_before(self, date: Date, first: Turn) -> F64 {
+  if date.plus_days(-1) is some(previous)
+      and @by_date.get(previous) is some(turns)
+      and turns.last() is some(last)
+      and last.stage != first.stage {
+    return F64(last.time - minutes_per_day)
+  }
+
+  min(F64(first.time) - mean_minutes_between_turns, 0.0)
+}
+
+// Likewise, when it turns after a date's last turn.
+fn TideTable.time_of_turn_after(self, date: Date, last: Turn) -> F64 {
+  if date.plus_days(1) is some(next)
+      and @by_date.get(next) is some(turns)
+      and turns.first() is some(first)
+      and first.stage != last.stage {
+    return F64(first.time + minutes_per_day)
+  }
+
+  max(F64(last.time) + mean_minutes_between_turns, F64(minutes_per_day))
 }
 
 // From 0 for the same state of the tide, to 0.5 for opposite ones.

@@ -90,3 +90,20 @@ test "a time past a date's end has the next date's tide, if that's listed" (days
     expect tide_table.phase(today, 1440 + time) == tide_table.phase(tomorrow, time)
   }
 }
+
+test "a missing turn is about six hours away, unless that's within the date" {
+  // The dates on either side are no help if they lack a turn, or if there's a date in between.
+  others = each(
+    "",
+    "2027-05-14,20:00,low\n2027-05-16,04:00,high\n",
+    "2027-05-13,20:00,high\n2027-05-17,04:00,low\n",
+  )
+  day = date("2027-05-15")
+  near = parse("date,time,tide\n2027-05-15,05:00,low\n2027-05-15,19:00,high\n{others}")
+  expect near.phase(day, at("00:00")) == 0.5 + 72.5 / 745.0
+  expect near.phase(day, at("23:00")) == 0.5 + 240.0 / 745.0
+
+  far = parse("date,time,tide\n2027-05-15,08:00,low\n2027-05-15,14:00,high\n{others}")
+  expect ["00:00", "04:00", "19:00"].map(time => far.phase(day, at(time)) else -1.0)
+    == [0.5, 0.75, 0.75]
+}

@@ -37,8 +37,10 @@ def bird_name(number):
 
 
 def make_turns(rng):
-    first = rng.randrange(2)
-    return [(at, (first + i) % 2 / 2) for i, at in enumerate(range(rng.randint(0, 370), 1440, rng.randint(350, 390)))]
+    """One date's turns. A third of dates have one tide a day, and the rest have two."""
+    first, start, gap = rng.randrange(2), rng.randint(0, 370), rng.randint(350, 390)
+    scale = 2 if gap % 3 == 0 else 1
+    return [(at, (first + i) % 2 / 2) for i, at in enumerate(range(scale * start, 1440, scale * gap))]
 
 
 def make_county(folder, rng, site_count, checklist_count, species_count):
@@ -51,6 +53,7 @@ def make_county(folder, rng, site_count, checklist_count, species_count):
 
     sunrise, dusk = rng.randint(240, 480), rng.randint(1000, 1440)
     almanac = model.Almanac(DATE, {DATE: (sunrise, dusk)}, {DATE: make_turns(rng)})
+    almanac.turns.update({model.days_later(DATE, days): make_turns(rng) for days in (-1, 1) if rng.random() < 0.5})
     for year in range(1990, 2027, 4):
         almanac.suns[f"{year}-05-{rng.randint(1, 31):02}"] = (sunrise + rng.randint(-20, 20), dusk - rng.randint(0, 20))
         almanac.turns.update({f"{year}-05-{day:02}": make_turns(rng) for day in range(1, 32)})

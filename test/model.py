@@ -19,12 +19,23 @@ def sun_on(almanac, date):
     return almanac.suns.get(date) or almanac.suns[min(sorted(almanac.suns), key=days_apart)]
 
 
-def tide_at(turns, time):
+def days_later(date, days):
+    return str(datetime.date.fromisoformat(date) + datetime.timedelta(days))
+
+
+def tide_at(almanac, date, time):
+    yesterday, tomorrow = (almanac.turns.get(days_later(date, days)) for days in (-1, 1))
+    if time >= 1440 and tomorrow:
+        return tide_at(almanac, days_later(date, 1), time - 1440)
+    turns = almanac.turns[date]
+    (first, first_phase), (last, last_phase) = turns[0], turns[-1]
+    before = yesterday[-1][0] - 1440 if yesterday and yesterday[-1][1] != first_phase else min(first - 372.5, 0)
+    after = tomorrow[0][0] + 1440 if tomorrow and tomorrow[0][1] != last_phase else max(last + 372.5, 1440)
+    turns = [(before, 0.5 - first_phase)] + turns
     for (start, phase), (end, _) in zip(turns, turns[1:]):
         if start <= time < end:
             return phase + 0.5 * (time - start) / (end - start)
-    start, phase = turns[0] if time < turns[0][0] else turns[-1]
-    return (phase + (time - start) / 745) % 1
+    return (last_phase + 0.5 * (time - last) / (after - last)) % 1
 
 
 def past_moment(almanac, usual_tide, outing):
@@ -35,7 +46,7 @@ def past_moment(almanac, usual_tide, outing):
     if 0 < daylight < outing.minutes / 2:
         quarters = {(minute - sunrise + almanac.suns[almanac.big_day][0]) % 1440 // 15 for minute in minutes}
     middle, turns = outing.start + outing.minutes // 2, almanac.turns.get(outing.date)
-    tide = None if not usual_tide else tide_at(turns, middle) if turns else PHASES[usual_tide]
+    tide = None if not usual_tide else tide_at(almanac, outing.date, middle) if turns else PHASES[usual_tide]
     return Moment(daylight == 0, middle - sunrise, tide, quarters)
 
 
@@ -51,6 +62,7 @@ def odds_per_minute(almanac, usual_tide, evidence, time):
             return time // 15 in moment.twilight_quarters
         return moment.is_dark == (after_sunrise < -45)
 
+    tide = tide_at(almanac, almanac.big_day, time)
     alike = [each for each in evidence if counts_now(each[0])]
     weighed = []
     for moment, minutes, birds in alike:
@@ -60,7 +72,7 @@ def odds_per_minute(almanac, usual_tide, evidence, time):
             by_hour = 1
         by_tide = 1
         if usual_tide:
-            gap = abs(tide_at(almanac.turns[almanac.big_day], time) - moment.tide)
+            gap = abs(tide - moment.tide)
             by_tide = bell(min(gap, 1 - gap), 0.12)
         weighed.append((by_hour, by_tide, minutes, birds))
 
