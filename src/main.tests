@@ -1037,3 +1037,37 @@ test "the tide rises evenly from a low that came yesterday" with scenarios {
       """)
   })
 }
+
+test "a park that's open until midnight is open by day" with scenarios {
+  with_tool(() => {
+    planned = plan_from(
+      "Marsh,00:00-02:00; sunrise-12:00 AM,no,\nPond,18:00-00:00,no,\n",
+      "Marsh,2026-05-15,08:00,30,Sora\n",
+      drive_rows: "Marsh,Pond,10\n",
+    )
+    expect planned == success("""
+      Big day: Saturday 15 May 2027
+      Sunrise 05:40, dusk 20:35
+      Expected: 0.9 species, judging by 1 checklist
+
+      Each bird has the chance that this stop is where you first find it.
+      A * marks one that hangs on that visit.
+
+      00:00-05:40   340 min  Wait
+      05:40-20:35   895 min  Stop 1: Marsh
+                   +0.9 species, 0.9 so far
+                   *Sora 95%
+
+      Minutes: 895 watching + 0 driving + 340 waiting = 1235, midnight to dusk
+
+      Species that hang on a single visit, with their chance for the whole day
+        Stop 1: Marsh, 05:40-20:35
+          Sora 95%
+
+      Left out
+        No checklists for this time of year:
+          Pond
+
+      """)
+  })
+}
