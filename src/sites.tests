@@ -138,3 +138,24 @@ test "a closing time needs two digits for its hour, or else an AM or PM" {
   expect hours_of("sunrise-{each("0{hour}:00", "{hour + 12}:00", "{hour}:00 AM", "{hour}:00pm")}")
     is not none
 }
+
+test "hours that end at midnight run to the end of the day, however they're written" (
+  opens: Minutes,
+) {
+  start = opens % clock.minutes_per_day
+  (opening, first) = each(
+    (written(start, :all_day_clock, false), start),
+    (written(start, :am_and_pm, false), start),
+    ("{start / 60}:{(start % 60).zero_pad(2)}", start),
+    ("12:00 AM", 0),
+    ("sunrise", Int(winter.sunrise)),
+    ("dusk", Int(winter.dusk)),
+  )
+  expect hours_of("{opening}-{each("24:00", "00:00", "12:00 AM", " 12:00am ")}") == [(first, 1440)]
+}
+
+test "other hours that run backwards aren't taken to end at midnight" {
+  expect hours_of(each("22:00-02:00", "22:00-00:01", "24:00-00:00", "sunrise-0:00")) is none
+  expect hours_of(each("dusk-sunrise", "sunrise-12:01 AM", "dusk-02:00")) == []
+  expect parse_hours("22:00-sunrise", Sun { sunrise: 0, dusk: 1440 }) == []
+}
