@@ -60,8 +60,8 @@ None.
   replan, today's entries get their places before those of the checklists, but are printed after them.
 - Sites' names ignore capitals, extra spaces, invisible characters and the style of an apostrophe or
   a dash.
-- Hours that run backwards, such as 22:00-02:00, are refused. With `sunrise` or `dusk` in them, they
-  mean that the site doesn't open then.
+- Hours that run backwards and don't end at midnight, such as 22:00-02:00, are refused. With `sunrise`
+  or `dusk` in them, they mean that the site doesn't open then.
 - Hours that could begin in the morning or the afternoon are refused, such as 1:00-5:00 PM,
   6:00-10:00 and 6:00-dusk. So is a dusk before noon. Any time with no AM or PM that isn't refused is
   by the 24-hour clock.

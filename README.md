@@ -40,7 +40,7 @@ written `2027-05-15`, and times `17:30` or `5:30 PM`, by the local clock.
 | File | Columns | |
 |-|-|-|
 | sites.csv | `site` | A name, which the other files use too. |
-| | `hours` | `always`, `closed`, or times such as `00:00-02:00; sunrise-17:00; 19:00-dusk`. A closing time such as `8:00` is refused, so write `08:00`, `20:00` or `8:00 PM`. With two digits it's by the 24-hour clock, so `sunrise-10:00` ends in the morning. |
+| | `hours` | `always`, `closed`, or times such as `00:00-02:00; sunrise-17:00; 19:00-dusk`. A closing time such as `8:00` is refused, so write `08:00`, `20:00` or `8:00 PM`. With two digits it's by the 24-hour clock, so `sunrise-10:00` ends in the morning. A closing time of `12:00 AM` or `00:00` is `24:00`. Split hours that run past midnight, so for `22:00-02:00` write `00:00-02:00; 22:00-24:00`, and for `sunrise-02:00` write `00:00-02:00; sunrise-24:00`. |
 | | `nesting` | `yes`, or dates such as `Apr 1 to Aug 31`, if it's closed to protect nesting birds. Otherwise `no` or empty. |
 | | `tide` | If the tide matters there, the one that you usually go at: `low`, `rising`, `high` or `falling`. Otherwise empty. |
 | checklists.csv | `site`, `date`, `time`, `minutes`, `species` | Put `;` between species, and not commas, or give each a row. A count or a remark goes in parentheses after the whole name, as in `Sora (2 heard)`. `Sora 2`, `Sora heard` and `Sora seen` are refused. Include the outings that found nothing. The headings of eBird's "My Data" export work too, and a 0 in its `count` column is read as `(0)`. |

@@ -90,7 +90,7 @@ fn parse_hours(text: Str, today: Sun) -> List<Span>? {
   for range in lower.split(';') {
     (opens, some(closes)) = range.cut('-') else return none
     start = try parse_bound(opens.trim(), today)
-    end = try parse_bound(closes.trim(), today)
+    end = try parse_closing(closes.trim(), today)
     if may_open_after_noon(opens.trim(), closes.trim()) or clock.has_bare_hour(closes.trim()) {
       return none
     }
@@ -143,6 +143,11 @@ fn without_overlaps(hours: [Span]) -> List<Span> {
   }
 
   apart
+}
+
+// A site that closes at midnight does so at the end of the day.
+fn parse_closing(text: Str, today: Sun) -> Minutes? {
+  if clock.parse(text) == 0 { clock.minutes_per_day } else { parse_bound(text, today) }
 }
 
 fn parse_bound(text: Str, today: Sun) -> Minutes? {
