@@ -1071,3 +1071,73 @@ test "a park that's open until midnight is open by day" with scenarios {
       """)
   })
 }
+
+test "hybrids, domestic birds and a sp. aren't species, and are named as written" with scenarios {
+  with_tool(() => {
+    planned = plan_from(
+      "Marsh,07:00-08:00,no,\n",
+      "Marsh,2026-05-15,07:00,60,Mallard; Domestic Mallard; Mallard hybrid; Mallard×Gadwall; gull\u{a0}sp.; Fox Sparrow\n",
+    )
+    expect planned == success("""
+      Big day: Saturday 15 May 2027
+      Sunrise 05:40, dusk 20:35
+      Expected: 1.3 species, judging by 1 checklist
+
+      Each bird has the chance that this stop is where you first find it.
+      A * marks one that hangs on that visit.
+
+      00:00-07:00   420 min  Wait
+      07:00-08:00    60 min  Stop 1: Marsh
+                   +1.3 species, 1.3 so far
+                   *Mallard 66%, *Fox Sparrow 66%
+      08:00-20:35   755 min  Wait
+
+      Minutes: 60 watching + 0 driving + 1175 waiting = 1235, midnight to dusk
+
+      Species that hang on a single visit, with their chance for the whole day
+        Stop 1: Marsh, 07:00-08:00
+          Mallard 66%, Fox Sparrow 66%
+
+      Left out
+        Not counted as species:
+          Domestic Mallard, Mallard hybrid, Mallard×Gadwall, gull\u{a0}sp.
+
+      """)
+  })
+}
+
+test "hybrids, domestic birds and a sp. don't add to what I've found today" with scenarios {
+  with_tool(() => {
+    write_today(",,,Sora; tern sp.*; Mallard\u{a0}x\u{a0}Gadwall; DOMESTIC goose; Mallard-hybrid\n")
+    planned = plan_from(
+      "Marsh,09:00-10:00,no,\n",
+      "Marsh,2026-05-15,09:00,60,Sora; Mallard\n",
+      options: "--now 09:00 --at Marsh",
+    )
+    expect planned == success("""
+      Big day: Saturday 15 May 2027
+      Sunrise 05:40, dusk 20:35
+      Now: 09:00 at Marsh, with 1 species found
+      Expected: 1.7 species, judging by 1 checklist
+
+      Each bird has the chance that this stop is where you first find it.
+      A * marks one that hangs on that visit.
+
+      09:00-10:00    60 min  Stop 1: Marsh
+                   +0.7 species, 1.7 so far
+                   *Mallard 66%
+      10:00-20:35   635 min  Wait
+
+      Minutes: 60 watching + 0 driving + 635 waiting = 695, 09:00 to dusk
+
+      Species that hang on a single visit, with their chance for the whole day
+        Stop 1: Marsh, 09:00-10:00
+          Mallard 66%
+
+      Left out
+        Not counted as species:
+          tern sp.*, Mallard\u{a0}x\u{a0}Gadwall, DOMESTIC goose, Mallard-hybrid
+
+      """)
+  })
+}
