@@ -80,3 +80,58 @@ test "heard and seen are refused as words of a name, but not within a word or a 
   good = each("Sora ({word}{between}well)", "Un{word}{between}Rail", "{word}man{between}Gull")
   expect names_in(good) == [good]
 }
+
+// What may stand between two words: spaces, punctuation, and characters that don't show.
+const gaps: List<Char> =
+  " \u{a0}\u{2009}\u{3000}-–._*'’\"!\u{200b}\u{ad}\u{2060}\u{feff}".char_list()
+
+type Gap = Int where 0 <= it < gaps.size
+
+// The word with any of its letters in capitals, and any of them followed by a soft hyphen.
+fn disguised(word: Str, disguise: [(Bool, Bool); 8]) -> Text {
+  var written = ""
+  for i, letter in word.char_list() {
+    (is_capital, is_broken) = disguise[i]
+    written.push_char(if is_capital { unicode.upper_char(letter) } else { letter })
+    if is_broken { written.add("\u{ad}") }
+  }
+
+  written
+}
+
+test "a hybrid, a domestic bird or a sp. never counts, however it's written" (
+  before: Gap,
+  after: Gap,
+  disguise: [(Bool, Bool); 8],
+) {
+  word = each("hybrid", "domestic", "sp", "spp", "x", "×")
+  mark = disguised(word, disguise)
+  (left, right) = (gaps[before], gaps[after])
+  var names = List.filled(1, "Mallard{left}{mark}{right}Gadwall")
+  if word != "x" {
+    names.extend(["gull{left}{mark}", "gull{left}{mark}{right} (2)", "{mark}{right}Goose"])
+  }
+
+  var register = Register()
+  for name in names { expect register.number_of(name) is none }
+}
+
+test "a name counts though one of those words is within a word of it" (gap: Gap) {
+  name = each(
+    "Fox{gaps[gap]}Sparrow",
+    "Fox Sp\u{ad}ar\u{200b}row",
+    "Xantus's{gaps[gap]}Hummingbird",
+    "Passer{gaps[gap]}domesticus",
+    "Chlidonias{gaps[gap]}hybrida",
+    "Wasp{gaps[gap]}Osprey",
+    "X-ray{gaps[gap]}Finch",
+    "Mallard{gaps[gap]}(x 2, sp. ×)",
+  )
+  var register = Register()
+  expect register.number_of(name) == 0
+}
+
+test "a cross needs no spaces, and an x needs no second parent" {
+  var register = Register()
+  expect register.number_of(each("Mallard×Gadwall", "Mallard x", "X Gadwall")) is none
+}
