@@ -1,7 +1,8 @@
 # Notes
 
 ## Open questions
-None.
+- Should `gull (sp.)` and `Mallard (x Gadwall)` count? Rule 14 suggests not, but the same ticket says
+  that remarks are read as before. So they count, as "gull" and Mallard.
 
 ## Rules that must always hold
 1. A species adds at most one to my expected total, however many stops offer it.
@@ -20,6 +21,7 @@ None.
 11. On a given route, time spent missing a bird today never raises its total chance.
 12. A plan that's printed with `--finish` ends at dusk, with a stop at that site.
 13. On a date in my tide table, the tide turns only when the table says, or at midnight.
+14. A hybrid, a domestic bird or a "sp." never adds to my total.
 
 ## Other rules
 - A visit lasts at least 5 minutes. A site can be visited more than once, and an unbroken stay is one
@@ -53,9 +55,12 @@ None.
   parentheses, in any capitals and beside any punctuation.
 - A name is refused if it's the English plural of another listed species, or holds one with an
   "and", such as "Soras" or "Sora and Mallard".
-- Species' names ignore capitals, spaces, punctuation, invisible characters and remarks. Hybrids,
-  domestic birds and names with "sp.", "spp.", "/" or "?" don't count, and nor do "-", "none",
-  "nothing", "nil" and "no birds".
+- Species' names ignore capitals, spaces, punctuation, invisible characters and remarks. Names with
+  "/" or "?" don't count, and nor do "-", "none", "nothing", "nil" and "no birds".
+- An invisible character may be within "hybrid", "domestic", "sp" or "spp", or be all that parts one
+  of them or an "x" from the next word. But an "Sp" that runs on into small letters is no word.
+- An "x" that a space parts from the rest of a name makes it a hybrid even at either end.
+- A name that's refused, such as "Mallard - hybrid", is refused even if it wouldn't have counted.
 - "Not counted as species" and "Not in sites.csv" each name the first eight, and count the rest. In a
   replan, today's entries get their places before those of the checklists, but are printed after them.
 - Sites' names ignore capitals, extra spaces, invisible characters and the style of an apostrophe or

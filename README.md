@@ -48,6 +48,10 @@ written `2027-05-15`, and times `17:30` or `5:30 PM`, by the local clock.
 | sun.csv | `date`, `sunrise`, `dusk` | It needs the big day. Rows for past dates line the checklists up better. |
 | tides.csv | `date`, `time`, `tide` | Each `high` and `low`. It needs the big day if an open site is tidal. List the days on either side too ([why](#limits-that-could-surprise-you)). A past checklist whose date isn't here is taken to be at the site's usual tide. |
 
+An entry doesn't count if its name has a `×`, the word `hybrid`, `domestic`, `sp` or `spp`, or a lone
+`x` between words, in any capitals and beside any punctuation, space or invisible character. It's
+named as written under "Not counted as species".
+
 Four kinds of remark are understood: one with a `?` in it, one that's just `0`, and one that has
 `hybrid` or `domestic` anywhere in it, even `Mallard (with 2 domestic ducks)`. An entry with any of
 those is named under "Not counted as species", and its list is a miss for that bird, unless another

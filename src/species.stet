@@ -137,13 +137,49 @@ fn countable_name(written: Str) -> Str? {
   (before, remark) = written.cut('(')
   name = unicode.trim(before)
   lower_remark = (remark else "").lower_ascii()
-  is_group = ["sp.", "sp", "spp.", "spp"].any(word => has_word(name, word))
-  is_uncertain = is_group or name.has('/') or written.has('?')
-  is_hybrid = has_word(name, "x") or has_word(name, "×") or lower_remark.contains("hybrid")
-  if is_uncertain or is_hybrid or lower_remark.contains("domestic") { return none }
+  if name.has('/') or written.has('?') or is_cross(name) or has_ruling_word(name) { return none }
+  if lower_remark.contains("hybrid") or lower_remark.contains("domestic") { return none }
   if remarks_in(written).any(each => is_zero(each)) { return none }
 
   name
+}
+
+// Beside punctuation, it takes a word on each side to tell an "x" from that of "X-ray".
+fn is_cross(name: Str) -> Bool {
+  parts = split_at(name, char => is_ignored(char))
+  name.contains("×")
+    or has_word(name, "x")
+    or (parts.size > 2 and parts[1..parts.size - 1].any(part => part.equals_no_case_ascii("x")))
+}
+
+// Whether the name has a word that rules the bird out. A character that doesn't show may be within
+// that word, or be all that sets it apart from another.
+fn has_ruling_word(name: Str) -> Bool {
+  for word in split_at(name, char => is_ignored(char) and not unicode.is_default_ignorable(char)) {
+    parts = split_at(word, char => unicode.is_default_ignorable(char))
+    for first in 0..parts.size {
+      if begins_with_ruling_word(parts[first..]) { return true }
+    }
+  }
+
+  false
+}
+
+fn begins_with_ruling_word(parts: [Str]) -> Bool {
+  var joined = ""
+  for i, part in parts.first_items("domestic".size) {
+    joined.add(part.lower_ascii())
+
+    // With a soft hyphen after its "Sp", a Sparrow is still a Sparrow.
+    runs_on = parts.get(i + 1) is some(next) and next[0] is 'a'..='z'
+    if joined is "hybrid" | "domestic" or (joined is "sp" | "spp" and not runs_on) { return true }
+  }
+
+  false
+}
+
+fn split_at(text: Str, is_gap: fn(Char) -> Bool) -> List<Str> {
+  unicode.split_where(text, is_gap).filter(part => not part.is_empty())
 }
 
 // Parentheses within a remark are part of it.
@@ -170,7 +206,7 @@ fn is_zero(remark: Str) -> Bool {
 fn means_no_bird(key: Str) -> Bool { key is "" | "none" | "nothing" | "nil" | "nobirds" }
 
 fn has_word(name: Str, wanted: Str) -> Bool {
-  name.words().any(word => word.equals_no_case_ascii(wanted))
+  unicode.words(name).any(word => word.equals_no_case_ascii(wanted))
 }
 
 // People differ over capitals, spaces and punctuation, and pasted text has characters that don't
