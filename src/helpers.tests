@@ -70,3 +70,8 @@ pub fn yearly(count: Size, site: Str, time: Str, birds: Str) -> Text {
 pub fn bird_name(number: Size) -> Text {
   "Bird " + "{number}".bytes.map(digit => "{Char(digit - '0' + 'a')}").join("")
 }
+
+// A cell of `count` birds, numbered from `first`.
+pub fn birds_from(first: Size, count: Size) -> Text {
+  List.filled_by(count, i => bird_name(first + i)).join(";")
+}
