@@ -1,5 +1,5 @@
 import ./clock
-import ./helpers { bird_name, ending_at, forecast_for, may_day, rest_of, span, yearly }
+import ./helpers { bird_name, birds_from, ending_at, forecast_for, may_day, rest_of, span, yearly }
 import ./prospects
 import ./tally
 
@@ -330,4 +330,60 @@ test "a finish's own birds don't keep the route from better sites that are a lon
   coast_stops = best_stops(today, forecast_for(today, coast_rows))
   expect tallied_species(forecast, best_stops(today, forecast))
     >= 0.98 * tallied_species(forecast, coast_stops)
+}
+
+// A lake with dawn birds, and a long drive away, a row of ponds that each have a few later ones.
+data LakeAndPonds {
+  lake_birds: LakeBirds,
+  ponds: PondCount,
+  birds_per_pond: PondBirds,
+  pond_time: PondTime,
+  drive: FarDrive,
+  hop: ShortDrive,
+}
+
+type LakeBirds = Int where 8 <= it <= 30
+type PondCount = Int where 6 <= it <= 12
+type PondBirds = Int where 1 <= it <= 2
+type PondTime = Int where 15 * 60 <= it <= 19 * 60
+type FarDrive = Int where 200 <= it <= 360
+type ShortDrive = Int where 3 <= it <= 8
+
+// The best total of the plain routes, which leave the lake on a half hour, and then give the same
+// time to each pond in turn, for as long as the day lasts.
+fn best_along_the_row(today: Day, forecast: Forecast) -> F64 {
+  var best = 0.0
+  for stay_at_lake in 30..=1200 by 30 {
+    for stay_at_pond in 5..=60 by 5 {
+      wishes = List.filled_by(today.sites.size, site => Wish {
+        site,
+        stay: if site == 0 { stay_at_lake } else { stay_at_pond },
+        during: span("0:00", "24:00"),
+      })
+
+      best = max(best, tallied_species(forecast, route.lay_out(today, wishes)))
+    }
+  }
+
+  best
+}
+
+test "small sites that are only worth a long drive together aren't missed" (county: LakeAndPonds) {
+  set_time_limit(120s)
+  var site_rows = "lake,always\n", drive_rows = "lake,pond0,{county.drive}\n"
+  var checklist_rows = yearly(3, "lake", "06:00", birds_from(0, county.lake_birds))
+  for pond in 0..county.ponds {
+    site_rows.add("pond{pond},always\n")
+    if pond > 0 { drive_rows.add("pond{pond - 1},pond{pond},{county.hop}\n") }
+    birds = birds_from(100 + 10 * pond, county.birds_per_pond)
+    checklist_rows.add(yearly(3, "pond{pond}", clock.format(county.pond_time), birds))
+  }
+
+  whole_day = may_day(site_rows, drive_rows)
+  replan = rest_of(whole_day, "10:00", "lake")
+  for today in [whole_day, replan, ending_at(replan, "pond0")] {
+    forecast = forecast_for(today, checklist_rows)
+    expect tallied_species(forecast, best_stops(today, forecast))
+      >= 0.98 * best_along_the_row(today, forecast)
+  }
 }
