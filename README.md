@@ -197,7 +197,18 @@ site as the finish, and checks each ending and each refusal.
 Finding a good route is only tested, since a plan with no stops, or none but the finish, would
 satisfy the proofs. On small cases the search is tested against every route on a ten-minute grid,
 with a finish and without. Where up to four groups of sites are a long drive apart, a whole day with
-no finish is tested to come within 2% of the best group alone. On large cases, searches of different
-effort mostly end up within a percent or two of one another. But when the best route has a drive of
-hours to a group of small sites, we've seen a whole day fall 8% short, and a replan over 20%
-(REVIEWS.md). A higher `--effort` may help.
+no finish is tested to come within 2% of the best group alone. With a lake and a distant row of
+ponds, whole days and replans are tested to come within 2% of the plain routes along the row.
+
+The search can still fall short. We tried about 250 made-up counties of up to 60 sites, each with
+groups of sites up to seven hours apart, against the best route that any other search found, with more
+effort, other settings or a finish. The best route of all may be better still. At the default effort,
+17 of 741 plans fell more than 1% short, and these were the worst:
+
+| County | Whole day | Replan | With `--finish` |
+|-|-|-|-|
+| A lake and a row of ponds | under 0.1% | 1.2% | 2.5% |
+| Two to eight groups | 3.7% | 2.8% | 4.8% (34.4 species against 36.2) |
+
+On large cases, searches of different effort mostly end up within a percent or two of one another. A
+higher `--effort` may help.

@@ -10,6 +10,8 @@ pub type Region { pub readonly offers: List<Offer> } where not offers.is_empty()
 
 pub data Offer { site: Size, during: Span }
 
+pub fn Region.has(self, site: Size) -> Bool { @offers.any(offer => offer.site == site) }
+
 // These have only the sites that a replan can drive to, and that have a drive to any finish.
 pub fn regions_of(today: Day, forecast: Forecast) -> List<Region> {
   var left = List<Offer>(), regions = List<Region>()

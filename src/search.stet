@@ -7,13 +7,21 @@ import ./forecast { Forecast }
 import ./moves { Region }
 import ./route { Stop, Wish }
 
-// Independent searches of each region, of which the best is kept. Each begins in its own district.
+// Independent searches of each region in each pass. Each has its own district.
 const attempts = 8
 
-const rounds_per_site = 1000
+// A search begins by giving up about `first_temperature` species to try something new. By the end
+// it won't.
+//
+// The first pass roams freely. That's too hot for a group of small sites that are only worth a long
+// drive together. It drops them one by one, and no one of them is worth going back for. So the
+// second takes the best route so far on a detour to each district, which it may never give up.
+// It's short, since its routes may have many more stops, and a round takes longer for each.
+table Pass | rounds_per_site: Int | first_temperature: F64 {
+  roam     | 1000                 | 1.5
+  detour   | 100                  | 0.3
+}
 
-// Early on, a search will give up about a species to try something new. By the end it won't.
-const first_temperature = 1.5
 const last_temperature = 0.002
 
 // These are in species. They only settle near ties, in favor of fewer stops and less driving.
@@ -26,13 +34,21 @@ data Candidate { wishes: List<Wish>, score: F64 }
 pub fn best_wishes(today: Day, forecast: Forecast, effort: Size) -> List<Wish> {
   regions = moves.regions_of(today, forecast)
   districts = regions.flat_map(region => region.districts(today, attempts))
-  candidates = parallel.filled_by(districts.size, i => {
-    region = regions[i / attempts]
-    rounds = effort * rounds_per_site * region.offers.size
-    anneal(today, forecast, districts[i], region, rounds, u64(i))
-  })
+  var best: Candidate? = none
+  for pass in Pass.all {
+    start = if best is some(leader) { route.lay_out(today, leader.wishes) } else { List<Stop>() }
+    candidates = parallel.filled_by(districts.size, i => {
+      region = regions[i / attempts]
+      rounds = effort * pass.rounds_per_site * region.offers.size
+      anneal(today, forecast, districts[i], region, pass, start, rounds, u64(i))
+    })
 
-  candidates.max_by(candidate => candidate.score)?.wishes else []
+    for candidate in candidates {
+      if best is not some(leader) or candidate.score > leader.score { best = candidate }
+    }
+  }
+
+  best?.wishes else []
 }
 
 // The first tenth of the rounds keep to the district, so that it's seen at its best before it's
@@ -43,19 +59,21 @@ fn anneal(
   forecast: Forecast,
   district: Region,
   region: Region,
+  pass: Pass,
+  start: [Stop],
   rounds: Int,
   seed: u64,
 ) -> Candidate {
   var rng = random.new(seed), scorer = Scorer(forecast)
-  var stops = List<Stop>(), score = 0.0
+  var stops: List<Stop> = start, score = 0.0
   direct = route.lay_out(today, [])
   var best = Candidate {
     wishes: [],
     score: scorer.expected_species(forecast, direct) - cost_of(direct),
   }
 
-  var temperature = first_temperature
-  cooling = (last_temperature / first_temperature).pow(1.0 / F64(rounds))
+  var temperature = pass.first_temperature
+  cooling = (last_temperature / temperature).pow(1.0 / F64(rounds))
   for round in 0..rounds {
     is_early = round < rounds / 10
     allowed = if is_early { district } else { region }
@@ -65,7 +83,8 @@ fn anneal(
     if is_early and today.finish is not none { _ = new_stops.pop() }
     new_score = scorer.expected_species(forecast, new_stops) - cost
     if new_score > best.score { best = Candidate { wishes, score: new_score } }
-    if new_score >= score or rng.chance(((new_score - score) / temperature).exp()) {
+    may_go = pass == :roam or new_stops.any(stop => district.has(stop.site))
+    if may_go and (new_score >= score or rng.chance(((new_score - score) / temperature).exp())) {
       stops = new_stops
       score = new_score
     }
