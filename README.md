@@ -167,6 +167,8 @@ The proofs are about the plan, before it's printed. These are only tested, for e
 
 - Reading your files and options, and handing what was read to the planner. That includes hours,
   closure dates, which rows make up a checklist, and which entries count as a bird found.
+- That a hybrid, a domestic bird or a "sp." is left out, and that the tide turns only when your table
+  says or at midnight.
 - Whether two names mean the same site or the same bird. Two different names for one bird count as
   two.
 - Everything that's printed, including the totals, and the exit codes.
@@ -200,10 +202,10 @@ with a finish and without. Where up to four groups of sites are a long drive apa
 no finish is tested to come within 2% of the best group alone. With a lake and a distant row of
 ponds, whole days and replans are tested to come within 2% of the plain routes along the row.
 
-The search can still fall short. We tried about 250 made-up counties of up to 60 sites, each with
-groups of sites up to seven hours apart, against the best route that any other search found, with more
-effort, other settings or a finish. The best route of all may be better still. At the default effort,
-17 of 741 plans fell more than 1% short, and these were the worst:
+The search can still fall short. We tried about 250 made-up counties of up to 60 sites, with drives of
+up to seven hours between their groups. Each plan was compared with the best that any other search
+found, with other settings, a finish or, for some, more effort. The best route of all may be better
+still. At the default effort, 17 of 741 plans fell more than 1% short, and these were the worst:
 
 | County | Whole day | Replan | With `--finish` |
 |-|-|-|-|
