@@ -368,8 +368,10 @@ fn best_along_the_row(today: Day, forecast: Forecast) -> F64 {
   best
 }
 
-test "small sites that are only worth a long drive together aren't missed" (county: LakeAndPonds) {
-  set_time_limit(120s)
+type Occasion = whole_day | replan | replan_with_finish
+
+// The total of the plan at the default effort, as a part of the best plain route's.
+fn part_of_plain_total(county: LakeAndPonds, occasion: Occasion) -> F64 {
   var site_rows = "lake,always\n", drive_rows = "lake,pond0,{county.drive}\n"
   var checklist_rows = yearly(3, "lake", "06:00", birds_from(0, county.lake_birds))
   for pond in 0..county.ponds {
@@ -381,9 +383,29 @@ test "small sites that are only worth a long drive together aren't missed" (coun
 
   whole_day = may_day(site_rows, drive_rows)
   replan = rest_of(whole_day, "10:00", "lake")
-  for today in [whole_day, replan, ending_at(replan, "pond0")] {
-    forecast = forecast_for(today, checklist_rows)
-    expect tallied_species(forecast, best_stops(today, forecast))
-      >= 0.98 * best_along_the_row(today, forecast)
+  today = match occasion {
+    :whole_day => whole_day
+    :replan => replan
+    :replan_with_finish => ending_at(replan, "pond0")
   }
+
+  forecast = forecast_for(today, checklist_rows)
+  stops = route.lay_out(today, best_wishes(today, forecast, 10))
+  tallied_species(forecast, stops) / best_along_the_row(today, forecast)
+}
+
+test "small sites that are only worth a long drive together aren't missed" (
+  county: LakeAndPonds,
+  occasion: Occasion,
+) {
+  set_time_limit(120s)
+  expect part_of_plain_total(county, occasion) >= 0.98
+}
+
+test "ponds that only just beat staying at the lake aren't missed" {
+  set_time_limit(120s)
+  (lake_birds, ponds, pond_time, drive, hop) =
+    each((10, 12, 900, 251, 5), (14, 11, 936, 282, 4), (23, 7, 975, 236, 3))
+  county = LakeAndPonds { lake_birds, ponds, birds_per_pond: 1, pond_time, drive, hop }
+  expect part_of_plain_total(county, each(Occasion.all)) >= 0.98
 }
