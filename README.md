@@ -200,17 +200,18 @@ Finding a good route is only tested, since a plan with no stops, or none but the
 satisfy the proofs. On small cases the search is tested against every route on a ten-minute grid,
 with a finish and without. Where up to four groups of sites are a long drive apart, a whole day with
 no finish is tested to come within 2% of the best group alone. With a lake and a distant row of
-ponds, whole days and replans are tested to come within 2% of the plain routes along the row.
+ponds, whole days and replans at the default effort are tested to come within 2% of the plain routes
+along the row.
 
-The search can still fall short. We tried about 250 made-up counties of up to 60 sites, with drives of
+The search can still fall short. We tried about 450 made-up counties of up to 60 sites, with drives of
 up to seven hours between their groups. Each plan was compared with the best that any other search
 found, with other settings, a finish or, for some, more effort. The best route of all may be better
-still. At the default effort, 17 of 741 plans fell more than 1% short, and these were the worst:
+still. At the default effort, 11 of 1,141 plans fell more than 1% short, and these were the worst:
 
 | County | Whole day | Replan | With `--finish` |
 |-|-|-|-|
-| A lake and a row of ponds | under 0.1% | 1.2% | 2.5% |
-| Two to eight groups | 3.7% | 2.8% | 4.8% (34.4 species against 36.2) |
+| A lake and a row of ponds | under 0.1% | 1.1% | 0.6% |
+| Two to eight groups | 5.0% | **6.8%** (13.8 species against 14.8) | 4.8% |
 
 On large cases, searches of different effort mostly end up within a percent or two of one another. A
-higher `--effort` may help.
+higher `--effort` may help, and a lower one can miss over a tenth of the birds in such counties.

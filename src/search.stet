@@ -19,7 +19,7 @@ const attempts = 8
 // It's short, since its routes may have many more stops, and a round takes longer for each.
 table Pass | rounds_per_site: Int | first_temperature: F64 {
   roam     | 1000                 | 1.5
-  detour   | 100                  | 0.3
+  detour   | 100                  | 0.03
 }
 
 const last_temperature = 0.002
@@ -83,7 +83,7 @@ fn anneal(
     if is_early and today.finish is not none { _ = new_stops.pop() }
     new_score = scorer.expected_species(forecast, new_stops) - cost
     if new_score > best.score { best = Candidate { wishes, score: new_score } }
-    may_go = pass == :roam or new_stops.any(stop => district.has(stop.site))
+    may_go = pass == :roam or calls_in(today, district, new_stops)
     if may_go and (new_score >= score or rng.chance(((new_score - score) / temperature).exp())) {
       stops = new_stops
       score = new_score
@@ -93,6 +93,13 @@ fn anneal(
   }
 
   best
+}
+
+// The last stop at a finish doesn't count, since every route has it.
+fn calls_in(today: Day, district: Region, stops: [Stop]) -> Bool {
+  stops.any(stop => {
+    district.has(stop.site) and (today.finish is none or stop.watch.end < today.sun.dusk)
+  })
 }
 
 fn cost_of(stops: [Stop]) -> F64 {
