@@ -1,10 +1,11 @@
 // The birder's past checklists, from checklists.csv, which may be eBird's export.
 import time { Date }
 import ./clock { Minutes }
+import ./register { Register }
 import ./sheet { Sheet }
 import ./sightings
 import ./sites { Key, Site }
-import ./species { Register }
+import ./spelling { spelling_key }
 import ./sun
 
 // Rows that agree on all of this are one checklist.
@@ -41,9 +42,7 @@ pub fn parse(text: Str, all_sites: [Site], season: Season) -> History {
   // No species is listed twice, under names that differ only in what spelling_key ignores.
   claim if succeeds {
     every i, name in result.species.names {
-      every j in 0..i {
-        species.spelling_key(result.species.names[j]) != species.spelling_key(name)
-      }
+      every j in 0..i { spelling_key(result.species.names[j]) != spelling_key(name) }
     }
   }
 

@@ -4,7 +4,7 @@ import ./clock { Minutes, Span }
 import ./sheet { Column, Sheet }
 import ./sightings
 import ./sites { Key, Site }
-import ./species
+import ./spelling { spelling_key }
 
 pub data Visit { site: Key, watch: Span }
 
@@ -27,7 +27,7 @@ pub fn parse(text: Str, all_sites: [Site], history: History, now: Minutes) -> Pr
   claim if succeeds {
     names = history.species.names + result.new_species
     (every i, name in names {
-      every j in 0..i { species.spelling_key(names[j]) != species.spelling_key(name) }
+      every j in 0..i { spelling_key(names[j]) != spelling_key(name) }
     }) and every number in result.found { number < names.size }
   }
 

@@ -1,6 +1,7 @@
 // Reads the birds in the rows of a file, and sees that none would count twice.
+import ./register { Register }
 import ./sheet { Column, Sheet }
-import ./species { Register }
+import ./species
 
 pub type Reader {
   pub readonly register: Register,

@@ -1,5 +1,6 @@
-// Decides which names on a checklist are the same species, so that none is counted twice.
+// Reads the entries in a cell of birds, and decides which of them count as species.
 import unicode
+import ./spelling { is_ignored, spelling_key }
 
 // Splits a cell at each ";" that isn't inside a remark in parentheses. Returns none if any part
 // seems to be more than a name and its remarks. A comma can't simply be taken for a ";", since
@@ -83,57 +84,9 @@ fn without_remarks(written: Str) -> Text {
   bare
 }
 
-// Gives each species a number, which is its position in `names`.
-pub type Register { pub readonly names: List<Text> = [], numbers: Map<Text, Size> = Map() }
-  claim every number, name in @names { @numbers.get(spelling_key(name)) == number }
-  claim every key, number in @numbers {
-    number < @names.size and spelling_key(@names[number]) == key
-  }
-
-pub fn Register.new() -> Register { Register {} }
-
-// Returns none for a bird that doesn't count as a species.
-pub fn Register.number_of(edit self, written: Str) -> Size? {
-  // The number stands for this bird, and earlier numbers keep their meaning.
-  claim if result is some(number) {
-    number < @names.size
-      and countable_name(written) is some(name)
-      and spelling_key(@names[number]) == spelling_key(name)
-  }
-
-  claim (old @names).is_prefix_of(@names)
-
-  name = try countable_name(written)
-  key = spelling_key(name)
-  if means_no_bird(key) { return none }
-  if @numbers.get(key) is some(number) { return number }
-  @numbers[key] = @names.size
-  @names.push(name)
-  @names.size - 1
-}
-
-// Finds another species that this name would count again: its singular, or one that it holds beside
-// an "and". That word alone proves nothing, given the Black and white Warbler.
-pub fn Register.species_within(self, name: Str) -> Str? {
-  var keys = possible_singulars(spelling_key(name))
-  parts = unicode.words(name).split_where(word => word.equals_no_case_ascii("and"))
-  if parts.size > 1 { keys.append(parts.map(part => spelling_key(part.join(" ")))) }
-  for key in keys {
-    if @numbers.get(key) is some(number) { return @names[number] }
-  }
-
-  none
-}
-
-// Most of these aren't words, as with "ibi" for "ibis", and so no checklist has them.
-fn possible_singulars(key: Str) -> List<Text> {
-  endings = [("s", ""), ("es", ""), ("ies", "y"), ("geese", "goose"), ("mice", "mouse")]
-  endings.filter_map(((plural, singular)) => key.strip_suffix(plural).map(stem => stem + singular))
-}
-
 // This follows eBird, which puts a subspecies in parentheses. "gull sp.", "Greater/Lesser Scaup",
 // hybrids and domestic birds don't count. Nor does a bird that was doubted, or wasn't found.
-fn countable_name(written: Str) -> Str? {
+pub fn countable_name(written: Str) -> Str? {
   (before, remark) = written.cut('(')
   name = unicode.trim(before)
   lower_remark = (remark else "").lower_ascii()
@@ -203,26 +156,8 @@ fn is_zero(remark: Str) -> Bool {
 }
 
 // An outing that found nothing may have a dash or a word in place of an empty cell.
-fn means_no_bird(key: Str) -> Bool { key is "" | "none" | "nothing" | "nil" | "nobirds" }
+pub fn means_no_bird(key: Str) -> Bool { key is "" | "none" | "nothing" | "nil" | "nobirds" }
 
 fn has_word(name: Str, wanted: Str) -> Bool {
   unicode.words(name).any(word => word.equals_no_case_ascii(wanted))
-}
-
-// People differ over capitals, spaces and punctuation, and pasted text has characters that don't
-// show.
-pub fn spelling_key(name: Str) -> Text {
-  var key = ""
-  for char in unicode.name_key(name).chars {
-    if not is_ignored(char) { key.push_char(char) }
-  }
-
-  key
-}
-
-fn is_ignored(char: Char) -> Bool {
-  char.is_space()
-    or unicode.is_punctuation_or_symbol(char)
-    or unicode.is_default_ignorable(char)
-    or char is 'ʼ' | 'ʻ'  // Unicode has these apostrophes as letters.
 }

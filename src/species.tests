@@ -1,3 +1,5 @@
+import ./register { Register }
+
 test names_in {
   ""                               => []
   " Sora;Mallard ;\n Marsh Wren; " => ["Sora", "Mallard", "Marsh Wren"]
@@ -13,19 +15,6 @@ test "a stray parenthesis doesn't hide a bird or make one up" {
   expect names_in(each("Sora (heard; Mallard", "Sora; seen later)", "Sora); (Mallard")) is none
 }
 
-test "spellings and subspecies are one species, under the first name seen" {
-  var register = Register()
-  for name in ["Cooper's Hawk", "coopers  hawk", "Cooper’s Hawk"] {
-    expect register.number_of(name) == 0
-  }
-
-  for name in ["Dark-eyed Junco (Slate-colored/cismontanus)", "Dark eyed Junco"] {
-    expect register.number_of(name) == 1
-  }
-
-  expect register.names == ["Cooper's Hawk", "Dark-eyed Junco"]
-}
-
 test "a bird that wasn't pinned down to a wild species doesn't count" {
   var register = Register()
   name = each(
@@ -39,29 +28,6 @@ test "a bird that wasn't pinned down to a wild species doesn't count" {
     "(heard only)",
   )
   expect register.number_of(name) is none
-}
-
-test "punctuation, and characters that don't show, don't make a new species" {
-  var register = Register()
-  expect register.number_of("Cooper's Hawk") == 0
-  expect register.number_of(
-    each(
-      "Cooper‘s Hawk",
-      "Cooperʼs Hawk",
-      "Cooper`s—Hawk",
-      "*Cooper's Hawk!",
-      "\"Cooper's\u{a0}Hawk\"",
-      "Coo\u{ad}per's\u{200b} Hawk",
-    )
-  ) == 0
-}
-
-test "different names stay different species, in any script" {
-  var register = Register()
-  names = [
-    "Sora", "Snow Goose", "Snowy Egret", "Bird 1", "Bird 2", "カモ", "ガモ", "Грач", "मोर", "मैर",
-  ]
-  for number, name in names { expect register.number_of(name) == number }
 }
 
 test "a way of saying that nothing was found isn't a species" {
