@@ -3,6 +3,7 @@ import ./checklists
 import ./clock { Minutes, Span }
 import ./day { Day, Now }
 import ./forecast { Forecast }
+import ./listing { Entry }
 import ./progress { Progress }
 import ./roads
 import ./sites
@@ -64,6 +65,13 @@ pub fn forecast_for(
 // Rows of checklists.csv for the same half hour on 15 May, in `count` years up to 2026.
 pub fn yearly(count: Size, site: Str, time: Str, birds: Str) -> Text {
   List.filled_by(count, ago => "{site},{2026 - ago}-05-15,{time},30,{birds}\n").join("")
+}
+
+// One bird as it's written in a list, even if the name would be refused.
+pub fn entry(written: Str) -> Entry {
+  entries = listing.entries_in(written) else panic("a parenthesis has no partner")
+  [only] = entries else panic("that's not one entry")
+  only
 }
 
 // A different name for each number, since a bird's name can't have digits.

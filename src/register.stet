@@ -1,5 +1,6 @@
 // Decides which names are the same species, so that none is counted twice.
 import unicode
+import ./listing { Entry }
 import ./species
 import ./spelling { spelling_key }
 
@@ -13,22 +14,20 @@ pub type Register { pub readonly names: List<Text> = [], numbers: Map<Text, Size
 pub fn Register.new() -> Register { Register {} }
 
 // Returns none for a bird that doesn't count as a species.
-pub fn Register.number_of(edit self, written: Str) -> Size? {
+pub fn Register.number_of(edit self, entry: Entry) -> Size? {
   // The number stands for this bird, and earlier numbers keep their meaning.
   claim if result is some(number) {
     number < @names.size
-      and species.countable_name(written) is some(name)
-      and spelling_key(@names[number]) == spelling_key(name)
+      and species.counted_as(entry) is not none
+      and spelling_key(@names[number]) == spelling_key(entry.name)
   }
 
   claim (old @names).is_prefix_of(@names)
 
-  name = try species.countable_name(written)
-  key = spelling_key(name)
-  if species.means_no_bird(key) { return none }
+  key = try species.counted_as(entry)
   if @numbers.get(key) is some(number) { return number }
   @numbers[key] = @names.size
-  @names.push(name)
+  @names.push(entry.name)
   @names.size - 1
 }
 

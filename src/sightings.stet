@@ -23,20 +23,20 @@ pub fn Reader.read_row(
   claim (old @register.names).is_prefix_of(@register.names)
   claim every number in found { (old found).has(number) or number < @register.names.size }
 
-  names = species.names_in(rows.cell(species_column)) else fail rows.bad_cell(
+  entries = species.birds_in(rows.cell(species_column)) else fail rows.bad_cell(
     species_column,
     "names with ; between them, and any count or remark in (parentheses) after the whole name",
   )
 
   known_count = @register.names.size
   is_count_zero = count_column is some(column) and rows.cell(column) == "0"
-  for name in names {
+  for entry in entries {
     _ = if is_count_zero {
-      @uncounted_names.add("{name} (0)")
-    } else if @register.number_of(name) is some(number) {
+      @uncounted_names.add("{entry.written} (0)")
+    } else if @register.number_of(entry) is some(number) {
       found.add(number)
     } else {
-      @uncounted_names.add(name)
+      @uncounted_names.add(entry.written)
     }
   }
 

@@ -1,41 +1,23 @@
-// Reads the entries in a cell of birds, and decides which of them count as species.
+// Decides which entries in a list of birds are refused, and which of the rest count as species.
 import unicode
+import ./listing { Entry }
 import ./spelling { is_ignored, spelling_key }
 
-// Splits a cell at each ";" that isn't inside a remark in parentheses. Returns none if any part
-// seems to be more than a name and its remarks. A comma can't simply be taken for a ";", since
-// "Warbler, Yellow" and "Sora, heard only" are one bird each.
-pub fn names_in(cell: Str) -> List<Str>? {
-  var names = List<Str>(), start = 0, depth = 0
-  for (at, char) in unicode.char_indices(cell) {
-    match char {
-      '(' => depth += 1
-      ')' if depth == 0 => return none
-      ')' => depth -= 1
-      ';' if depth == 0 => {
-        names.push(unicode.trim(cell[start..at]))
-        start = at + 1
-      }
-      else => {}
-    }
-  }
-
-  names.push(unicode.trim(cell[start..]))
-  names.retain(name => not name.is_empty())
-  if depth == 0 and names.all(name => is_one_name(name)) { names } else { none }
+// Returns none if any entry seems to be more than a name and its remarks. A comma can't simply be
+// taken for a ";", since "Warbler, Yellow" and "Sora, heard only" are one bird each.
+pub fn birds_in(cell: Str) -> List<Entry>? {
+  entries = try listing.entries_in(cell)
+  if entries.all(entry => is_one_bird(entry)) { entries } else { none }
 }
 
 // Words after a remark may be the rest of the name, as in "Yellow-rumped (Myrtle) Warbler", or
 // another bird, as in "Sora (2) Mallard (3)". There's no telling which.
-fn is_one_name(written: Str) -> Bool {
-  (name, _) = written.cut('(')
-  bare = without_remarks(written)
-  rest = bare[name.size..]
-  not bare.chars.any(char => is_list_mark(char))
-    and not holds_count_or_remark(name)
-    and not says_how_found(name)
-    and spelling_key(rest).is_empty()
-    and not rest.has('?')
+fn is_one_bird(entry: Entry) -> Bool {
+  not entry.name.chars.any(char => is_list_mark(char))
+    and not holds_count_or_remark(entry.name)
+    and not says_how_found(entry.name)
+    and not entry.leftover.chars.any(char => is_list_mark(char) or char == '?')
+    and spelling_key(entry.leftover).is_empty()
 }
 
 fn is_list_mark(char: Char) -> Bool {
@@ -71,30 +53,29 @@ fn says_how_found(name: Str) -> Bool {
 
 fn is_dash(char: Char) -> Bool { char is '-' | '–' | '—' }
 
-fn without_remarks(written: Str) -> Text {
-  var bare = "", depth = 0
-  for char in written.chars {
-    match char {
-      '(' => depth += 1
-      ')' => depth -= 1
-      else => if depth == 0 { bare.push_char(char) }
-    }
+// The spelling key of the entry's species, or none if it doesn't count as one.
+pub fn counted_as(entry: Entry) -> Text? {
+  claim if result is some(key) { key == spelling_key(entry.name) }
+
+  if name_rules_out(entry.name) or entry.remarks.any(remark => remark_rules_out(remark)) {
+    return none
   }
 
-  bare
+  key = spelling_key(entry.name)
+  if means_no_bird(key) { none } else { key }
 }
 
-// This follows eBird, which puts a subspecies in parentheses. "gull sp.", "Greater/Lesser Scaup",
-// hybrids and domestic birds don't count. Nor does a bird that was doubted, or wasn't found.
-pub fn countable_name(written: Str) -> Str? {
-  (before, remark) = written.cut('(')
-  name = unicode.trim(before)
-  lower_remark = (remark else "").lower_ascii()
-  if name.has('/') or written.has('?') or is_cross(name) or has_ruling_word(name) { return none }
-  if lower_remark.contains("hybrid") or lower_remark.contains("domestic") { return none }
-  if remarks_in(written).any(each => is_zero(each)) { return none }
+// This follows eBird. "gull sp.", "Greater/Lesser Scaup", hybrids and domestic birds don't count.
+// Nor does a bird that was doubted.
+fn name_rules_out(name: Str) -> Bool {
+  name.has('/') or name.has('?') or is_cross(name) or has_ruling_word(name)
+}
 
-  name
+// Any other remark means nothing, since it may be a count or a subspecies. So "gull (sp.)" and
+// "Mallard (x Gadwall)" count.
+fn remark_rules_out(remark: Str) -> Bool {
+  lower = remark.lower_ascii()
+  remark.has('?') or is_zero(remark) or lower.contains("hybrid") or lower.contains("domestic")
 }
 
 // Beside punctuation, it takes a word on each side to tell an "x" from that of "X-ray".
@@ -135,28 +116,12 @@ fn split_at(text: Str, is_gap: fn(Char) -> Bool) -> List<Str> {
   unicode.split_where(text, is_gap).filter(part => not part.is_empty())
 }
 
-// Parentheses within a remark are part of it.
-fn remarks_in(written: Str) -> List<Str> {
-  var remarks = List<Str>(), start = 0, depth = 0
-  for at, byte in written.bytes {
-    if byte == '(' {
-      if depth == 0 { start = at + 1 }
-      depth += 1
-    } else if byte == ')' {
-      depth -= 1
-      if depth == 0 { remarks.push(written[start..at]) }
-    }
-  }
-
-  remarks
-}
-
 fn is_zero(remark: Str) -> Bool {
   unicode.trim_where(remark, char => char.is_space() or unicode.is_default_ignorable(char)) == "0"
 }
 
 // An outing that found nothing may have a dash or a word in place of an empty cell.
-pub fn means_no_bird(key: Str) -> Bool { key is "" | "none" | "nothing" | "nil" | "nobirds" }
+fn means_no_bird(key: Str) -> Bool { key is "" | "none" | "nothing" | "nil" | "nobirds" }
 
 fn has_word(name: Str, wanted: Str) -> Bool {
   unicode.words(name).any(word => word.equals_no_case_ascii(wanted))

@@ -1,4 +1,7 @@
+import ./helpers { entry }
 import ./register { Register }
+
+fn names_in(cell: Str) -> List<Str>? { (try birds_in(cell)).map(bird => bird.written) }
 
 test names_in {
   ""                               => []
@@ -27,13 +30,14 @@ test "a bird that wasn't pinned down to a wild species doesn't count" {
     "Mallard (Domestic type)",
     "(heard only)",
   )
-  expect register.number_of(name) is none
+  expect register.number_of(entry(name)) is none
 }
 
 test "a way of saying that nothing was found isn't a species" {
   var register = Register()
-  expect register.number_of(each("-", "—", "...", "None", "nothing", "nil", "No birds", "n/a"))
-    is none
+  expect register.number_of(
+    entry(each("-", "—", "...", "None", "nothing", "nil", "No birds", "n/a"))
+  ) is none
 }
 
 test "heard and seen are refused as words of a name, but not within a word or a remark" {
@@ -79,7 +83,7 @@ test "a hybrid, a domestic bird or a sp. never counts, however it's written" (
   }
 
   var register = Register()
-  for name in names { expect register.number_of(name) is none }
+  for name in names { expect register.number_of(entry(name)) is none }
 }
 
 test "a name counts though one of those words is within a word of it" (gap: Gap) {
@@ -94,10 +98,10 @@ test "a name counts though one of those words is within a word of it" (gap: Gap)
     "Mallard{gaps[gap]}(x 2, sp. ×)",
   )
   var register = Register()
-  expect register.number_of(name) == 0
+  expect register.number_of(entry(name)) == 0
 }
 
 test "a cross needs no spaces, and an x needs no second parent" {
   var register = Register()
-  expect register.number_of(each("Mallard×Gadwall", "Mallard x", "X Gadwall")) is none
+  expect register.number_of(entry(each("Mallard×Gadwall", "Mallard x", "X Gadwall"))) is none
 }
