@@ -1,11 +1,13 @@
 // Takes apart a cell that lists birds, such as "Sora (2) (heard); Mallard". Only this module knows
 // about parentheses.
 import unicode
+import ./spelling { Word }
 
 // One bird of a list.
 pub data Entry {
   written: Str,        // This is all of it, without the spaces at its ends.
   name: Str,           // This is what comes before the first remark, likewise.
+  words: List<Word>,   // These are the name's.
   remarks: List<Str>,  // Parentheses within a remark are part of it.
   leftover: Text,      // This is whatever else comes after the name, usually just spaces.
 }
@@ -27,16 +29,16 @@ pub fn entries_in(cell: Str) -> List<Entry>? {
 fn take_apart(written: Str) -> Entry? {
   (before, after) = written.cut('(')
   name = unicode.trim(before)
-  var entry = Entry { written, name, remarks: [], leftover: before[name.size..] }, unread = after
+  var remarks = List<Str>(), leftover: Text = before[name.size..], unread = after
   while unread is some(opened) {
     (remark, closed) = try cut_outside_parentheses(opened, ')')
     (between, next) = closed.cut('(')
-    entry.remarks.push(remark)
-    entry.leftover.add(between)
+    remarks.push(remark)
+    leftover.add(between)
     unread = next
   }
 
-  entry
+  Entry { written, name, words: spelling.words_in(name), remarks, leftover }
 }
 
 // Returns what's before and after the first `mark` that isn't within a pair of parentheses. With no
@@ -56,5 +58,6 @@ test "an entry is its name, its remarks and what's left over" {
   [junco, sora] = try entries_in(" Junco (2; 1 (Oregon)) or (?)!;; Sora") else panic("not two")
   expect junco.written == "Junco (2; 1 (Oregon)) or (?)!" and junco.name == "Junco"
   expect junco.remarks == ["2; 1 (Oregon)", "?"] and junco.leftover == "  or !"
-  expect sora == Entry { written: "Sora", name: "Sora", remarks: [], leftover: "" }
+  expect sora.written == "Sora" and sora.name == "Sora"
+  expect sora.remarks.is_empty() and sora.leftover == ""
 }

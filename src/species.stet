@@ -1,7 +1,7 @@
 // Decides which entries in a list of birds are refused, and which of the rest count as species.
 import unicode
 import ./listing { Entry }
-import ./spelling { is_ignored, spelling_key }
+import ./spelling { Word, is_ignored, spelling_key }
 
 // Returns none if any entry seems to be more than a name and its remarks. A comma can't simply be
 // taken for a ";", since "Warbler, Yellow" and "Sora, heard only" are one bird each.
@@ -15,7 +15,7 @@ pub fn birds_in(cell: Str) -> List<Entry>? {
 fn is_one_bird(entry: Entry) -> Bool {
   not entry.name.chars.any(char => is_list_mark(char))
     and not holds_count_or_remark(entry.name)
-    and not says_how_found(entry.name)
+    and not entry.words.any(word => says_how_found(word))
     and not entry.leftover.chars.any(char => is_list_mark(char) or char == '?')
     and spelling_key(entry.leftover).is_empty()
 }
@@ -39,27 +39,16 @@ fn holds_count_or_remark(name: Str) -> Bool {
   false
 }
 
-// Any punctuation ends a word here, as in "Sora-heard" and "Sora seen!".
-fn says_how_found(name: Str) -> Bool {
-  var plain = ""
-  for char in name.chars {
-    if not unicode.is_default_ignorable(char) {
-      plain.push_char(if is_ignored(char) { ' ' } else { char })
-    }
-  }
-
-  has_word(plain, "heard") or has_word(plain, "seen")
-}
-
 fn is_dash(char: Char) -> Bool { char is '-' | '–' | '—' }
+
+// As in "Sora-heard" and "Sora seen!". It has to be the whole word, whatever doesn't show.
+fn says_how_found(word: Word) -> Bool { word.spells("heard") or word.spells("seen") }
 
 // The spelling key of the entry's species, or none if it doesn't count as one.
 pub fn counted_as(entry: Entry) -> Text? {
   claim if result is some(key) { key == spelling_key(entry.name) }
 
-  if name_rules_out(entry.name) or entry.remarks.any(remark => remark_rules_out(remark)) {
-    return none
-  }
+  if name_rules_out(entry) or entry.remarks.any(remark => remark_rules_out(remark)) { return none }
 
   key = spelling_key(entry.name)
   if means_no_bird(key) { none } else { key }
@@ -67,8 +56,30 @@ pub fn counted_as(entry: Entry) -> Text? {
 
 // This follows eBird. "gull sp.", "Greater/Lesser Scaup", hybrids and domestic birds don't count.
 // Nor does a bird that was doubted.
-fn name_rules_out(name: Str) -> Bool {
-  name.has('/') or name.has('?') or is_cross(name) or has_ruling_word(name)
+fn name_rules_out(entry: Entry) -> Bool {
+  entry.name.has('/')
+    or entry.name.has('?')
+    or is_cross(entry)
+    or entry.words.any(word => holds_ruling_word(word))
+}
+
+// Even one piece of a word can be the "x" between two parents. At either end of the name, only an
+// "x" that spaces set apart is one, since that of "X-ray" isn't.
+fn is_cross(entry: Entry) -> Bool {
+  pieces = entry.words.flat_map(word => word.pieces)
+  entry.name.contains("×")
+    or (pieces.size > 2 and pieces[1..pieces.size - 1].any(piece => is_x(piece)))
+    or unicode.words(entry.name).any(between_spaces => is_x(between_spaces))
+}
+
+fn is_x(text: Str) -> Bool { text.equals_no_case_ascii("x") }
+
+// These must never count, so a character that doesn't show is read both ways: it may be within the
+// ruling word, or be all that sets it apart from another.
+fn holds_ruling_word(word: Word) -> Bool {
+  // With a soft hyphen after its "Sp", a Sparrow is still a Sparrow.
+  ["sp", "spp"].any(short => word.holds(short, next => next[0] is not 'a'..='z'))
+    or ["hybrid", "domestic"].any(long => word.holds(long, _ => true))
 }
 
 // Any other remark means nothing, since it may be a count or a subspecies. So "gull (sp.)" and
@@ -78,51 +89,9 @@ fn remark_rules_out(remark: Str) -> Bool {
   remark.has('?') or is_zero(remark) or lower.contains("hybrid") or lower.contains("domestic")
 }
 
-// Beside punctuation, it takes a word on each side to tell an "x" from that of "X-ray".
-fn is_cross(name: Str) -> Bool {
-  parts = split_at(name, char => is_ignored(char))
-  name.contains("×")
-    or has_word(name, "x")
-    or (parts.size > 2 and parts[1..parts.size - 1].any(part => part.equals_no_case_ascii("x")))
-}
-
-// Whether the name has a word that rules the bird out. A character that doesn't show may be within
-// that word, or be all that sets it apart from another.
-fn has_ruling_word(name: Str) -> Bool {
-  for word in split_at(name, char => is_ignored(char) and not unicode.is_default_ignorable(char)) {
-    parts = split_at(word, char => unicode.is_default_ignorable(char))
-    for first in 0..parts.size {
-      if begins_with_ruling_word(parts[first..]) { return true }
-    }
-  }
-
-  false
-}
-
-fn begins_with_ruling_word(parts: [Str]) -> Bool {
-  var joined = ""
-  for i, part in parts.first_items("domestic".size) {
-    joined.add(part.lower_ascii())
-
-    // With a soft hyphen after its "Sp", a Sparrow is still a Sparrow.
-    runs_on = parts.get(i + 1) is some(next) and next[0] is 'a'..='z'
-    if joined is "hybrid" | "domestic" or (joined is "sp" | "spp" and not runs_on) { return true }
-  }
-
-  false
-}
-
-fn split_at(text: Str, is_gap: fn(Char) -> Bool) -> List<Str> {
-  unicode.split_where(text, is_gap).filter(part => not part.is_empty())
-}
-
 fn is_zero(remark: Str) -> Bool {
   unicode.trim_where(remark, char => char.is_space() or unicode.is_default_ignorable(char)) == "0"
 }
 
 // An outing that found nothing may have a dash or a word in place of an empty cell.
 fn means_no_bird(key: Str) -> Bool { key is "" | "none" | "nothing" | "nil" | "nobirds" }
-
-fn has_word(name: Str, wanted: Str) -> Bool {
-  unicode.words(name).any(word => word.equals_no_case_ascii(wanted))
-}

@@ -3,6 +3,11 @@ import ./register { Register }
 
 fn names_in(cell: Str) -> List<Str>? { (try birds_in(cell)).map(bird => bird.written) }
 
+fn counts(written: Str) -> Bool {
+  var register = Register()
+  register.number_of(entry(written)) is not none
+}
+
 test names_in {
   ""                               => []
   " Sora;Mallard ;\n Marsh Wren; " => ["Sora", "Mallard", "Marsh Wren"]
@@ -19,7 +24,6 @@ test "a stray parenthesis doesn't hide a bird or make one up" {
 }
 
 test "a bird that wasn't pinned down to a wild species doesn't count" {
-  var register = Register()
   name = each(
     "gull sp.",
     "peep sp",
@@ -30,14 +34,11 @@ test "a bird that wasn't pinned down to a wild species doesn't count" {
     "Mallard (Domestic type)",
     "(heard only)",
   )
-  expect register.number_of(entry(name)) is none
+  expect not counts(name)
 }
 
 test "a way of saying that nothing was found isn't a species" {
-  var register = Register()
-  expect register.number_of(
-    entry(each("-", "—", "...", "None", "nothing", "nil", "No birds", "n/a"))
-  ) is none
+  expect not counts(each("-", "—", "...", "None", "nothing", "nil", "No birds", "n/a"))
 }
 
 test "heard and seen are refused as words of a name, but not within a word or a remark" {
@@ -82,8 +83,7 @@ test "a hybrid, a domestic bird or a sp. never counts, however it's written" (
     names.extend(["gull{left}{mark}", "gull{left}{mark}{right} (2)", "{mark}{right}Goose"])
   }
 
-  var register = Register()
-  for name in names { expect register.number_of(entry(name)) is none }
+  for name in names { expect not counts(name) }
 }
 
 test "a name counts though one of those words is within a word of it" (gap: Gap) {
@@ -97,11 +97,15 @@ test "a name counts though one of those words is within a word of it" (gap: Gap)
     "X-ray{gaps[gap]}Finch",
     "Mallard{gaps[gap]}(x 2, sp. ×)",
   )
-  var register = Register()
-  expect register.number_of(entry(name)) == 0
+  expect counts(name)
 }
 
 test "a cross needs no spaces, and an x needs no second parent" {
-  var register = Register()
-  expect register.number_of(entry(each("Mallard×Gadwall", "Mallard x", "X Gadwall"))) is none
+  expect not counts(each("Mallard×Gadwall", "Mallard x", "X Gadwall"))
+}
+
+test "a character that doesn't show sets apart a ruling word or an inner x, but no other word" {
+  expect not counts(each("tern\u{200b}sp", "Mallard\u{200b}x\u{200b}Gadwall"))
+  expect counts(each("Gadwall\u{200b}x", "Gadwall x\u{200b}", "x\u{200b}Gadwall"))
+  expect names_in("Sora\u{200b}heard") == ["Sora\u{200b}heard"]
 }
