@@ -62,6 +62,11 @@ pub fn forecast_for(
   Forecast(today, history, suns, tide_table, so_far)
 }
 
+// A forecast in which these sites have a bird to offer, and no others do.
+pub fn jay_forecast(today: Day, site_names: [Str]) -> Forecast {
+  forecast_for(today, site_names.map(site => yearly(1, site, "07:00", "Jay")).join(""))
+}
+
 // Rows of checklists.csv for the same half hour on 15 May, in `count` years up to 2026.
 pub fn yearly(count: Size, site: Str, time: Str, birds: Str) -> Text {
   List.filled_by(count, ago => "{site},{2026 - ago}-05-15,{time},30,{birds}\n").join("")

@@ -1,76 +1,16 @@
 // The small random changes by which the search gets from one route to the next.
 import random { Rng }
-import ./clock { Minutes, Span, minutes_per_day }
+import ./clock { minutes_per_day }
 import ./day { Day, shortest_stay }
 import ./forecast { Forecast }
+import ./regions { Region, minutes_apart }
 import ./route { Stay, Stop, Wish }
-
-// Sites that have something to offer, and are joined by roads. A route stays within one region.
-pub type Region { pub readonly offers: List<Offer> } where not offers.is_empty()
-
-pub data Offer { site: Size, during: Span }
-
-pub fn Region.has(self, site: Size) -> Bool { @offers.any(offer => offer.site == site) }
-
-// These have only the sites that a replan can drive to, and that have a drive to any finish.
-pub fn regions_of(today: Day, forecast: Forecast) -> List<Region> {
-  var left = List<Offer>(), regions = List<Region>()
-  for site, outlook in forecast.outlooks {
-    if today.first_drive_to(site) is none or today.last_drive_from(site) is none { continue }
-    if outlook.worthwhile is some(during) { left.push(Offer { site, during }) }
-  }
-
-  while left.pop() is some(seed) {
-    var offers: List<Offer> = [seed], explored = 0
-    while explored < offers.size {
-      here = offers[explored].site
-      offers.append(left.filter(offer => today.roads.minutes(here, offer.site) is not none))
-      left.retain(offer => today.roads.minutes(here, offer.site) is none)
-      explored += 1
-    }
-
-    regions.push(Region { offers })
-  }
-
-  regions
-}
-
-// A route can drift by drives of up to this long, but a longer one costs too much of the day at
-// once.
-const nearby_minutes = 120
-
-// The parts of the region around `count` of its sites, each as far as can be from those before it.
-// The first are the nearest to the birder, in a replan, and to any finish.
-pub fn Region.districts(self, today: Day, count: Size) -> List<Region> {
-  var centers = List<Size>()
-  for anchor in [today.start_site(), today.finish?.site] {
-    site = anchor else continue
-    nearest = @offers.min_by(offer => minutes_apart(today, site, offer.site))
-    centers.push((nearest else panic("a region has sites")).site)
-  }
-
-  while centers.size < count {
-    farthest = @offers.max_by(offer => {
-      centers.map(center => minutes_apart(today, center, offer.site)).min() else 0
-    })
-
-    centers.push((farthest else panic("a region has sites")).site)
-  }
-
-  centers.map(center => Region {
-    offers: @offers.filter(offer => minutes_apart(today, center, offer.site) <= nearby_minutes),
-  })
-}
-
-fn minutes_apart(today: Day, from: Size, to: Size) -> Minutes {
-  today.roads.minutes(from, to) else minutes_per_day
-}
 
 type Move = resize | split | insert | remove | replace | relocate | swap | reverse
 
-// Returns a wish list that differs a little from these stops.
-pub fn Region.vary(
-  self,
+// Returns a wish list that differs a little from these stops. Any new site is in the region.
+pub fn vary(
+  region: Region,
   today: Day,
   forecast: Forecast,
   stops: [Stop],
@@ -78,7 +18,7 @@ pub fn Region.vary(
 ) -> List<Wish> {
   var wishes = stops.filter_map(stop => wish_for(stop, forecast))
   busy_before = busy_minutes(today, wishes)
-  for _ in 0..rng.between(1, 2) { @make_move(today, edit wishes, edit rng) }
+  for _ in 0..rng.between(1, 2) { make_move(region, today, edit wishes, edit rng) }
   if wishes.is_empty() { return wishes }
 
   // Usually the rest of the day keeps its place. Otherwise it slides, which uses up any waiting.
@@ -99,9 +39,9 @@ fn wish_for(stop: Stop, forecast: Forecast) -> Wish? {
   if minutes > 0 { Wish { site: stop.site, stay: stay_near(minutes), during } } else { none }
 }
 
-fn Region.make_move(self, today: Day, edit wishes: List<Wish>, edit rng: Rng) {
+fn make_move(region: Region, today: Day, edit wishes: List<Wish>, edit rng: Rng) {
   if wishes.is_empty() {
-    return wishes.push(@random_wish(today, today.start_site(), edit rng))
+    return wishes.push(random_wish(region, today, today.start_site(), edit rng))
   }
 
   here = rng.below(wishes.size)
@@ -119,12 +59,12 @@ fn Region.make_move(self, today: Day, edit wishes: List<Wish>, edit rng: Rng) {
       wishes.insert(rng.below(wishes.size + 1), part)
     }
     :insert => {
-      wish = @random_wish(today, wishes[here].site, edit rng)
+      wish = random_wish(region, today, wishes[here].site, edit rng)
       wishes.insert(here + rng.below(2), wish)
     }
     :remove => _ = wishes.remove(here)
     :replace => wishes[here] = Wish {
-      ..@random_wish(today, wishes[here].site, edit rng),
+      ..random_wish(region, today, wishes[here].site, edit rng),
       stay: wishes[here].stay,
     }
     :relocate => {
@@ -141,11 +81,11 @@ fn Region.make_move(self, today: Day, edit wishes: List<Wish>, edit rng: Rng) {
 }
 
 // Any site can come up, but those close to `near` do so more often.
-fn Region.random_wish(self, today: Day, near: Size?, edit rng: Rng) -> Wish {
-  var offer = @offers[rng.below(@offers.size)]
+fn random_wish(region: Region, today: Day, near: Size?, edit rng: Rng) -> Wish {
+  var offer = region.offers[rng.below(region.offers.size)]
   if near is some(from) {
-    for _ in 0..rng.below(@offers.size.isqrt() + 1) {
-      rival = @offers[rng.below(@offers.size)]
+    for _ in 0..rng.below(region.offers.size.isqrt() + 1) {
+      rival = region.offers[rng.below(region.offers.size)]
       if minutes_apart(today, from, rival.site) < minutes_apart(today, from, offer.site) {
         offer = rival
       }

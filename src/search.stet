@@ -4,7 +4,8 @@ import parallel
 import random
 import ./day { Day }
 import ./forecast { Forecast }
-import ./moves { Region }
+import ./moves
+import ./regions { District, regions_of }
 import ./route { Stop, Wish }
 
 // Independent searches of each region in each pass. Each has its own district.
@@ -32,15 +33,13 @@ data Candidate { wishes: List<Wish>, score: F64 }
 
 // The time that this takes is in proportion to `effort`.
 pub fn best_wishes(today: Day, forecast: Forecast, effort: Size) -> List<Wish> {
-  regions = moves.regions_of(today, forecast)
-  districts = regions.flat_map(region => region.districts(today, attempts))
+  districts = regions_of(today, forecast).flat_map(region => region.districts(today, attempts))
   var best: Candidate? = none
   for pass in Pass.all {
     start = if best is some(leader) { route.lay_out(today, leader.wishes) } else { List<Stop>() }
     candidates = parallel.filled_by(districts.size, i => {
-      region = regions[i / attempts]
-      rounds = effort * pass.rounds_per_site * region.offers.size
-      anneal(today, forecast, districts[i], region, pass, start, rounds, u64(i))
+      rounds = effort * pass.rounds_per_site * districts[i].whole.offers.size
+      anneal(today, forecast, districts[i], pass, start, rounds, u64(i))
     })
 
     for candidate in candidates {
@@ -57,8 +56,7 @@ pub fn best_wishes(today: Day, forecast: Forecast, effort: Size) -> List<Wish> {
 fn anneal(
   today: Day,
   forecast: Forecast,
-  district: Region,
-  region: Region,
+  district: District,
   pass: Pass,
   start: [Stop],
   rounds: Int,
@@ -76,8 +74,8 @@ fn anneal(
   cooling = (last_temperature / temperature).pow(1.0 / F64(rounds))
   for round in 0..rounds {
     is_early = round < rounds / 10
-    allowed = if is_early { district } else { region }
-    wishes = allowed.vary(today, forecast, stops, edit rng)
+    allowed = if is_early { district.nearby } else { district.whole }
+    wishes = moves.vary(allowed, today, forecast, stops, edit rng)
     var new_stops = route.lay_out(today, wishes)
     cost = cost_of(new_stops)
     if is_early and today.finish is not none { _ = new_stops.pop() }
@@ -96,9 +94,9 @@ fn anneal(
 }
 
 // The last stop at a finish doesn't count, since every route has it.
-fn calls_in(today: Day, district: Region, stops: [Stop]) -> Bool {
+fn calls_in(today: Day, district: District, stops: [Stop]) -> Bool {
   stops.any(stop => {
-    district.has(stop.site) and (today.finish is none or stop.watch.end < today.sun.dusk)
+    district.nearby.has(stop.site) and (today.finish is none or stop.watch.end < today.sun.dusk)
   })
 }
 
