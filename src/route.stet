@@ -49,6 +49,12 @@ pub spec fn ends_at(today: Day, finish: Finish, stops: [Stop]) -> Bool {
     and last.watch.end == today.sun.dusk
 }
 
+// Whether this is the stop that `lay_out` adds to end the day at its finish. An earlier visit to
+// that site isn't.
+pub fn is_finish(today: Day, stop: Stop) -> Bool {
+  today.finish is not none and stop.watch.end == today.sun.dusk
+}
+
 // Starts each visit as early as it can. One that would run past closing time or dusk is cut short,
 // and one that can't be reached or has no room is left out. If the day has a finish, the route ends
 // there, whatever the wishes.
@@ -62,6 +68,9 @@ pub fn lay_out(today: Day, wishes: [Wish]) -> List<Stop> {
   }
 
   claim if today.finish is some(finish) { ends_at(today, finish, result) }
+  claim every i, stop in result {
+    is_finish(today, stop) == (today.finish is not none and i == result.size - 1)
+  }
 
   // The birder is never in two places at once.
   claim every i in 0..result.size {

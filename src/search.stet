@@ -1,15 +1,15 @@
 // Chooses the stops, their order and their lengths, by simulated annealing. The seeds are fixed, so
 // the same files always give the same plan.
 import parallel
-import random
+import random { Rng }
 import ./day { Day }
 import ./forecast { Forecast }
 import ./moves
 import ./regions { District, regions_of }
 import ./route { Stop, Wish }
 
-// Independent searches of each region in each pass. Each has its own district.
-const attempts = 8
+// Each pass searches a region this many times, independently, each time with its own district.
+const attempts_per_region = 8
 
 // A search begins by giving up about `first_temperature` species to try something new. By the end
 // it won't.
@@ -18,9 +18,9 @@ const attempts = 8
 // drive together. It drops them one by one, and no one of them is worth going back for. So the
 // second takes the best route so far on a detour to each district, which it may never give up.
 // It's short, since its routes may have many more stops, and a round takes longer for each.
-table Pass | rounds_per_site: Int | first_temperature: F64 {
-  roam     | 1000                 | 1.5
-  detour   | 100                  | 0.03
+table Pass | rounds_per_site: Int | first_temperature: F64 | must_call_in_district: Bool {
+  roam     | 1000                 | 1.5                    | false
+  detour   | 100                  | 0.03                   | true
 }
 
 const last_temperature = 0.002
@@ -29,17 +29,18 @@ const last_temperature = 0.002
 const cost_per_stop = 0.002
 const cost_per_minute_driven = 0.00001
 
-data Candidate { wishes: List<Wish>, score: F64 }
+// `stops` are those whose birds count toward the score.
+data Candidate { wishes: List<Wish>, stops: List<Stop>, score: F64 }
 
 // The time that this takes is in proportion to `effort`.
 pub fn best_wishes(today: Day, forecast: Forecast, effort: Size) -> List<Wish> {
-  districts = regions_of(today, forecast).flat_map(region => region.districts(today, attempts))
+  districts =
+    regions_of(today, forecast).flat_map(region => region.districts(today, attempts_per_region))
   var best: Candidate? = none
   for pass in Pass.all {
     start = if best is some(leader) { route.lay_out(today, leader.wishes) } else { List<Stop>() }
     candidates = parallel.filled_by(districts.size, i => {
-      rounds = effort * pass.rounds_per_site * districts[i].whole.offers.size
-      anneal(today, forecast, districts[i], pass, start, rounds, u64(i))
+      Attempt { today, forecast, district: districts[i], pass }.anneal(start, effort, u64(i))
     })
 
     for candidate in candidates {
@@ -50,41 +51,30 @@ pub fn best_wishes(today: Day, forecast: Forecast, effort: Size) -> List<Wish> {
   best?.wishes else []
 }
 
-// The first tenth of the rounds keep to the district, so that it's seen at its best before it's
-// left. They also overlook the last stop at a finish, whose birds could otherwise outweigh the
-// first few stops anywhere else, and keep the route from ever setting out.
-fn anneal(
-  today: Day,
-  forecast: Forecast,
-  district: District,
-  pass: Pass,
-  start: [Stop],
-  rounds: Int,
-  seed: u64,
-) -> Candidate {
-  var rng = random.new(seed), scorer = Scorer(forecast)
-  var stops: List<Stop> = start, score = 0.0
-  direct = route.lay_out(today, [])
-  var best = Candidate {
-    wishes: [],
-    score: scorer.expected_species(forecast, direct) - cost_of(direct),
-  }
+// One search, of one district's region, in one pass.
+data Attempt { today: read Day, forecast: read Forecast, district: read District, pass: Pass }
 
-  var temperature = pass.first_temperature
+// The first tenth of an attempt's rounds are for settling in its district, and the rest are free.
+type Phase = settling | free
+
+fn Attempt.anneal(self, start: [Stop], effort: Size, seed: u64) -> Candidate {
+  var rng = random.new(seed), scorer = Scorer(@forecast)
+  var best = @judge([], :free, edit scorer)
+
+  // A detour starts from the best route so far, which may not call in the district. With its real
+  // score, every way of getting there could lose too much to be taken. With 0, the first will do.
+  var stops: List<Stop> = start, score = 0.0
+
+  rounds = effort * @pass.rounds_per_site * @district.whole.offers.size
+  var temperature = @pass.first_temperature
   cooling = (last_temperature / temperature).pow(1.0 / F64(rounds))
   for round in 0..rounds {
-    is_early = round < rounds / 10
-    allowed = if is_early { district.nearby } else { district.whole }
-    wishes = moves.vary(allowed, today, forecast, stops, edit rng)
-    var new_stops = route.lay_out(today, wishes)
-    cost = cost_of(new_stops)
-    if is_early and today.finish is not none { _ = new_stops.pop() }
-    new_score = scorer.expected_species(forecast, new_stops) - cost
-    if new_score > best.score { best = Candidate { wishes, score: new_score } }
-    may_go = pass == :roam or calls_in(today, district, new_stops)
-    if may_go and (new_score >= score or rng.chance(((new_score - score) / temperature).exp())) {
-      stops = new_stops
-      score = new_score
+    phase: Phase = if round < rounds / 10 { :settling } else { :free }
+    next = @judge(@vary(stops, phase, edit rng), phase, edit scorer)
+    if next.score > best.score { best = next }
+    if @may_follow(next.stops) and accepts(next.score - score, temperature, edit rng) {
+      score = next.score
+      stops = take next.stops
     }
 
     temperature *= cooling
@@ -93,11 +83,31 @@ fn anneal(
   best
 }
 
-// The last stop at a finish doesn't count, since every route has it.
-fn calls_in(today: Day, district: District, stops: [Stop]) -> Bool {
-  stops.any(stop => {
-    district.nearby.has(stop.site) and (today.finish is none or stop.watch.end < today.sun.dusk)
-  })
+// Settling adds only the district's own sites, so that it's seen at its best before it's left.
+fn Attempt.vary(self, stops: [Stop], phase: Phase, edit rng: Rng) -> List<Wish> {
+  region = if phase == :settling { @district.nearby } else { @district.whole }
+  moves.vary(region, @today, @forecast, stops, edit rng)
+}
+
+// Settling pays for the stop at a finish, but overlooks its birds. They could outweigh the first
+// few stops anywhere else, and keep the route from ever setting out.
+fn Attempt.judge(self, take wishes: List<Wish>, phase: Phase, edit scorer: Scorer) -> Candidate {
+  var stops = route.lay_out(@today, wishes)
+  cost = cost_of(stops)
+  if phase == :settling { stops.retain(stop => not route.is_finish(@today, stop)) }
+  score = scorer.expected_species(@forecast, stops) - cost
+  Candidate { wishes, stops, score }
+}
+
+// The stop at a finish is no call in the district, since every route has it.
+fn Attempt.may_follow(self, stops: [Stop]) -> Bool {
+  not @pass.must_call_in_district
+    or stops.any(stop => @district.nearby.has(stop.site) and not route.is_finish(@today, stop))
+}
+
+// A loss is sometimes accepted too, more often the smaller it is and the hotter the search.
+fn accepts(gain: F64, temperature: F64, edit rng: Rng) -> Bool {
+  gain >= 0.0 or rng.chance((gain / temperature).exp())
 }
 
 fn cost_of(stops: [Stop]) -> F64 {
