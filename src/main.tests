@@ -2,6 +2,61 @@
 import server/scenarios { CommandResult, run_command, write_file }
 import ./helpers { yearly }
 
+// A birder's folder, as the rows of each file below its headings. A file that's none is missing.
+pub data Folder {
+  sites: Text,
+  checklists: Text,
+  drives: Text = "",
+  suns: Text = "2027-05-15,05:40,20:35\n",
+  tides: Text? = none,
+  today: Text? = none,
+}
+
+// Runs main with these arguments, on a new machine that has just this folder, as `day`.
+pub fn Folder.run(self, arguments: Str) -> CommandResult {
+  var result = CommandResult {}
+  scenarios.run(main, autostart: false, () => {
+    write_file("day/sites.csv", "site,hours,nesting,tide\n{@sites}")
+    write_file("day/checklists.csv", "site,date,time,minutes,species\n{@checklists}")
+    write_file("day/drives.csv", "from,to,minutes\n{@drives}")
+    write_file("day/sun.csv", "date,sunrise,dusk\n{@suns}")
+    if @tides is some(rows) { write_file("day/tides.csv", "date,time,tide\n{rows}") }
+    if @today is some(rows) {
+      write_file("day/today.csv", "site,time,minutes,species\n{rows}")
+    }
+
+    result = run_command(arguments)
+  })
+
+  result
+}
+
+pub fn Folder.plan(self, options: Str = "", date: Str = "2027-05-15") -> CommandResult {
+  @run("day --date {date} {options}")
+}
+
+// The whole output for the usual date and sun. `text` leaves out what's always the same: the first
+// two lines, and the legend that follows the first paragraph.
+pub fn printout(text: Str) -> CommandResult {
+  (summary, some(rest)) = text.cut_text("\n\n") else panic("there's only a summary")
+  stdout = """
+    Big day: Saturday 15 May 2027
+    Sunrise 05:40, dusk 20:35
+    {summary}
+
+    Each bird has the chance that this stop is where you first find it.
+    A * marks one that hangs on that visit.
+
+    {rest}
+
+    """
+  CommandResult { exit_code: 0, stdout }
+}
+
+pub fn refusal(exit_code: u8, message: Str) -> CommandResult {
+  CommandResult { exit_code, stderr: "bigday: {message}\n" }
+}
+
 const sites_csv = """
   site,hours,nesting,tide
   Marsh,00:00-09:00; 17:00-dusk,no,
@@ -35,10 +90,6 @@ fn with_tool(scene: fn()) {
 }
 
 fn plan_for(date: Str) -> CommandResult { run_command("in --date {date} --effort 1") }
-
-fn refusal(exit_code: u8, message: Str) -> CommandResult {
-  CommandResult { exit_code, stderr: "bigday: {message}\n" }
-}
 
 test "the best site is used until the day that its nesting closure begins" with scenarios {
   with_tool(() => {
@@ -195,125 +246,6 @@ fn plan_from(
 }
 
 fn success(stdout: Str) -> CommandResult { CommandResult { exit_code: 0, stdout } }
-
-test "an owl from a list that runs into first light isn't sought by day" with scenarios {
-  with_tool(() => {
-    planned = plan_from(
-      "Marsh,always\nWoods,always\n",
-      "Marsh,2026-05-15,04:15,45,Barred Owl\nWoods,2025-05-15,06:00,60,Ovenbird; Wood Thrush\n",
-      drive_rows: "Marsh,Woods,10\n",
-    )
-    expect planned == success("""
-      Big day: Saturday 15 May 2027
-      Sunrise 05:40, dusk 20:35
-      Expected: 2.5 species, judging by 2 checklists
-
-      Each bird has the chance that this stop is where you first find it.
-      A * marks one that hangs on that visit.
-
-      00:00-04:15   255 min  Wait
-      04:15-05:00    45 min  Stop 1: Marsh
-                   +0.7 species, 0.7 so far
-                   *Barred Owl 67%
-      05:00-05:10    10 min  Drive to Woods
-      05:10-20:35   925 min  Stop 2: Woods
-                   +1.8 species, 2.5 so far
-                   *Ovenbird 90%, *Wood Thrush 90%
-
-      Minutes: 970 watching + 10 driving + 255 waiting = 1235, midnight to dusk
-
-      Species that hang on a single visit, with their chance for the whole day
-        Stop 1: Marsh, 04:15-05:00
-          Barred Owl 67%
-        Stop 2: Woods, 05:10-20:35
-          Ovenbird 90%, Wood Thrush 90%
-
-      """)
-  })
-}
-
-test "a bird from a list that begins just before dusk is sought only then" with scenarios {
-  with_tool(() => {
-    planned = plan_from("Marsh,always\n", "Marsh,2026-05-15,20:00,90,Eastern Whip-poor-will\n")
-    expect planned == success("""
-      Big day: Saturday 15 May 2027
-      Sunrise 05:40, dusk 20:35
-      Expected: 0.4 species, judging by 1 checklist
-
-      Each bird has the chance that this stop is where you first find it.
-      A * marks one that hangs on that visit.
-
-      00:00-20:00  1200 min  Wait
-      20:00-20:35    35 min  Stop 1: Marsh
-                   +0.4 species, 0.4 so far
-                   *Eastern Whip-poor-will 44%
-
-      Minutes: 35 watching + 0 driving + 1200 waiting = 1235, midnight to dusk
-
-      Species that hang on a single visit, with their chance for the whole day
-        Stop 1: Marsh, 20:00-20:35
-          Eastern Whip-poor-will 44%
-
-      """)
-  })
-}
-
-test "twilight lists are lined up by their own sunrises, and their misses count" with scenarios {
-  with_tool(() => {
-    planned = plan_from(
-      "Marsh,always\n",
-      "Marsh,2026-05-01,04:30,45,Sora\nMarsh,2025-05-15,04:15,45,\n",
-      sun_rows: "2026-05-01,05:55,20:20\n",
-    )
-    expect planned == success("""
-      Big day: Saturday 15 May 2027
-      Sunrise 05:40, dusk 20:35
-      Expected: 0.4 species, judging by 2 checklists
-
-      Each bird has the chance that this stop is where you first find it.
-      A * marks one that hangs on that visit.
-
-      00:00-04:15   255 min  Wait
-      04:15-05:00    45 min  Stop 1: Marsh
-                   +0.4 species, 0.4 so far
-                   *Sora 40%
-      05:00-20:35   935 min  Wait
-
-      Minutes: 45 watching + 0 driving + 1190 waiting = 1235, midnight to dusk
-
-      Species that hang on a single visit, with their chance for the whole day
-        Stop 1: Marsh, 04:15-05:00
-          Sora 40%
-
-      """)
-  })
-}
-
-test "a list that's exactly half dark is a day list" with scenarios {
-  with_tool(() => {
-    planned = plan_from("Marsh,always\n", "Marsh,2026-05-15,04:25,60,Marsh Wren\n")
-    expect planned == success("""
-      Big day: Saturday 15 May 2027
-      Sunrise 05:40, dusk 20:35
-      Expected: 0.9 species, judging by 1 checklist
-
-      Each bird has the chance that this stop is where you first find it.
-      A * marks one that hangs on that visit.
-
-      00:00-05:00   300 min  Wait
-      05:00-20:35   935 min  Stop 1: Marsh
-                   +0.9 species, 0.9 so far
-                   *Marsh Wren 87%
-
-      Minutes: 935 watching + 0 driving + 300 waiting = 1235, midnight to dusk
-
-      Species that hang on a single visit, with their chance for the whole day
-        Stop 1: Marsh, 05:00-20:35
-          Marsh Wren 87%
-
-      """)
-  })
-}
 
 test "a park that's open until 8:00 isn't taken to shut at breakfast" with scenarios {
   with_tool(() => {
@@ -912,130 +844,6 @@ test "a whole day's only stop begins at midnight, or else when the finish opens"
       .contains("\n\n00:00-20:35  1235 min  Stop 1: Marsh\n")
     expect plan_from("Marsh,18:00-22:00\n", rows, options: "--finish Marsh").stdout
       .contains("\n\n00:00-18:00  1080 min  Wait\n18:00-20:35   155 min  Stop 1: Marsh\n")
-  })
-}
-
-test "a bird from one short dawn list is a long shot in the afternoon" with scenarios {
-  with_tool(() => {
-    planned = plan_from(
-      "Woods,15:00-16:00,no,\n",
-      "Woods,2026-05-01,06:00,5,Wood Thrush\n"
-        + List
-          .filled_by(9, i => "Woods,2026-05-{(i + 2).zero_pad(2)},06:00,60,Ovenbird\n")
-          .join(""),
-    )
-    expect planned == success("""
-      Big day: Saturday 15 May 2027
-      Sunrise 05:40, dusk 20:35
-      Expected: 0.3 species, judging by 10 checklists
-
-      Each bird has the chance that this stop is where you first find it.
-      A * marks one that hangs on that visit.
-
-      00:00-15:00   900 min  Wait
-      15:00-16:00    60 min  Stop 1: Woods
-                   +0.3 species, 0.3 so far
-                   *Ovenbird 23%, *Wood Thrush 3%
-      16:00-20:35   275 min  Wait
-
-      Minutes: 60 watching + 0 driving + 1175 waiting = 1235, midnight to dusk
-
-      Species that hang on a single visit, with their chance for the whole day
-        Stop 1: Woods, 15:00-16:00
-          Ovenbird 23%, Wood Thrush 3%
-
-      """)
-  })
-}
-
-fn write_tides(rows: Str) { write_file("day/tides.csv", "date,time,tide\n{rows}") }
-
-test "the tide falls evenly to a low that comes tomorrow" with scenarios {
-  with_tool(() => {
-    write_tides("2027-05-15,00:30,low\n2027-05-15,13:00,high\n2027-05-16,01:20,low\n")
-    planned = plan_from("Flats,18:45-19:45,no,low\n", "Flats,2026-05-15,18:30,60,Dunlin\n")
-    expect planned == success("""
-      Big day: Saturday 15 May 2027
-      Sunrise 05:40, dusk 20:35
-      Tides: low 00:30, high 13:00
-      Expected: 0.2 species, judging by 1 checklist
-
-      Each bird has the chance that this stop is where you first find it.
-      A * marks one that hangs on that visit.
-
-      00:00-18:45  1125 min  Wait
-      18:45-19:45    60 min  Stop 1: Flats
-                   +0.2 species, 0.2 so far, tide falling
-                   *Dunlin 19%
-      19:45-20:35    50 min  Wait
-
-      Minutes: 60 watching + 0 driving + 1175 waiting = 1235, midnight to dusk
-
-      Species that hang on a single visit, with their chance for the whole day
-        Stop 1: Flats, 18:45-19:45
-          Dunlin 19%
-
-      """)
-  })
-}
-
-test "a low that isn't listed comes no sooner than midnight" with scenarios {
-  with_tool(() => {
-    write_tides("2027-05-15,00:30,low\n2027-05-15,13:00,high\n")
-    planned = plan_from("Flats,18:30-19:30,no,low\n", "Flats,2026-05-15,18:30,60,Dunlin\n")
-    expect planned == success("""
-      Big day: Saturday 15 May 2027
-      Sunrise 05:40, dusk 20:35
-      Tides: low 00:30, high 13:00
-      Expected: 0.2 species, judging by 1 checklist
-
-      Each bird has the chance that this stop is where you first find it.
-      A * marks one that hangs on that visit.
-
-      00:00-18:30  1110 min  Wait
-      18:30-19:30    60 min  Stop 1: Flats
-                   +0.2 species, 0.2 so far, tide falling
-                   *Dunlin 25%
-      19:30-20:35    65 min  Wait
-
-      Minutes: 60 watching + 0 driving + 1175 waiting = 1235, midnight to dusk
-
-      Species that hang on a single visit, with their chance for the whole day
-        Stop 1: Flats, 18:30-19:30
-          Dunlin 25%
-
-      """)
-  })
-}
-
-test "the tide rises evenly from a low that came yesterday" with scenarios {
-  with_tool(() => {
-    write_tides(
-      "2027-05-14,09:10,high\n2027-05-14,21:40,low\n2027-05-15,11:50,high\n2027-05-15,23:00,low\n"
-    )
-    planned = plan_from("Flats,05:00-07:00,no,low\n", "Flats,2026-05-15,05:30,60,Dunlin\n")
-    expect planned == success("""
-      Big day: Saturday 15 May 2027
-      Sunrise 05:40, dusk 20:35
-      Tides: high 11:50, low 23:00
-      Expected: 0.2 species, judging by 1 checklist
-
-      Each bird has the chance that this stop is where you first find it.
-      A * marks one that hangs on that visit.
-
-      00:00-05:00   300 min  Wait
-      05:00-07:00   120 min  Stop 1: Flats
-                   +0.2 species, 0.2 so far, tide rising
-                   *Dunlin 16%
-      07:00-20:35   815 min  Wait
-
-      Minutes: 120 watching + 0 driving + 1115 waiting = 1235, midnight to dusk
-
-      Species that hang on a single visit, with their chance for the whole day
-        Stop 1: Flats, 05:00-07:00
-          Dunlin 16%
-
-      """)
   })
 }
 
