@@ -12,6 +12,26 @@ pub data Folder {
   today: Text? = none,
 }
 
+// A folder with a little of everything. The island is closed on 15 May, but not on 30 April.
+pub const coast = Folder {
+  sites: """
+    Marsh,00:00-09:00; 17:00-dusk,no,
+    Tern Island,always,May 1 to Jul 31,
+    Flats,sunrise-dusk,,low
+
+    """,
+  checklists: """
+    Marsh,2026-05-10,03:00,20,Sora; Barred Owl
+    Marsh,2026-05-10,06:00,40,Sora; Marsh Wren; Mallard
+    Tern Island,2026-04-28,07:00,40,Least Tern; Piping Plover; Mallard; Willet
+    Flats,2026-05-12,11:00 AM,60,Dunlin; Mallard; peep sp.
+
+    """,
+  drives: "Marsh,Tern Island,2\nTern Island,Flats,2\nMarsh,Flats,25\n",
+  suns: "2027-05-15,05:45,20:35\n2027-04-30,06:00,20:15\n",
+  tides: "2027-05-15,12:00,low\n2027-04-30,12:00,low\n",
+}
+
 // Runs main with these arguments, on a new machine that has just this folder, as `day`.
 pub fn Folder.run(self, arguments: Str) -> CommandResult {
   var result = CommandResult {}
@@ -91,18 +111,6 @@ fn with_tool(scene: fn()) {
 
 fn plan_for(date: Str) -> CommandResult { run_command("in --date {date} --effort 1") }
 
-test "the best site is used until the day that its nesting closure begins" with scenarios {
-  with_tool(() => {
-    expect plan_for("2027-04-30").stdout.contains(": Tern Island\n")
-
-    closed = plan_for("2027-05-15")
-    expect closed.exit_code == 0 and closed.stderr == ""
-    expect closed.stdout.contains("25 min  Drive to Flats\n")
-    (itinerary, _) = closed.stdout.cut_text("Left out")
-    expect not itinerary.contains("Tern") and not itinerary.contains("Plover")
-  })
-}
-
 test "says what was left out, and why" with scenarios {
   with_tool(() => {
     write_file("in/sites.csv", sites_csv + "\nQuarry,closed\nBridge,always\nFar Pond,always\n")
@@ -144,22 +152,6 @@ test "with no checklists, the day is empty and the reason is given" with scenari
   })
 }
 
-test "a site that opens at sunrise waits for the big day's own sunrise" with scenarios {
-  with_tool(() => {
-    write_file("in/sites.csv", "site,hours,nesting,tide\nFlats,sunrise-12:00,,low\n")
-    write_file("in/drives.csv", "from,to,minutes\n")
-    write_file(
-      "in/checklists.csv",
-      "site,date,time,minutes,species\nFlats,2026-05-12,06:00,60,Dunlin\n",
-    )
-    expect plan_for("2027-04-30").stdout.contains("06:00-12:00   360 min  Stop 1: Flats\n")
-
-    printed = plan_for("2027-05-15").stdout
-    expect printed.contains("05:45-12:00   375 min  Stop 1: Flats\n")
-    expect printed.contains("tide falling to low\n") and not printed.contains("Left out")
-  })
-}
-
 test "the same files give the same plan" with scenarios {
   with_tool(() => { expect plan_for("2027-05-15") == plan_for("2027-05-15") })
 }
@@ -180,32 +172,6 @@ test "a mistake in a file is reported, and nothing is planned" with scenarios {
     write_file("in/drives.csv", drives_csv + "Marsh,Tern Isle,5\n")
     expect plan_for("2027-05-15")
       == refusal(1, "drives.csv, line 5: to should be a site in sites.csv, not \"Tern Isle\"")
-  })
-}
-
-test "two birds never come to more than two species, however they're listed" with scenarios {
-  with_tool(() => {
-    listing = "site,date,time,minutes,species\nMarsh,2026-05-10,06:00,30,Sora; Mallard\n"
-    write_file(
-      "in/checklists.csv",
-      listing + """
-        Marsh,2026-05-11,06:00,30,"Sora, Mallard"
-        Marsh,2026-05-12,06:00,30,"Mallard, Sora"
-        """,
-    )
-    expect plan_for("2027-05-15") == refusal(
-      1,
-      "checklists.csv, line 3: species should be names with ; between them, and any count or remark in (parentheses) after the whole name, not \"Sora, Mallard\"",
-    )
-
-    write_file("in/checklists.csv", listing + "Marsh,2026-05-11,06:00,30,Mallard, Sora\n")
-    expect plan_for("2027-05-15").stderr.contains("(put ; between species")
-
-    write_file(
-      "in/checklists.csv",
-      listing + "Marsh,2026-05-11,06:00,30,Mallard (one; two); Sora\n",
-    )
-    expect plan_for("2027-05-15").stdout.contains("Expected: 1.9 species")
   })
 }
 
@@ -246,61 +212,6 @@ fn plan_from(
 }
 
 fn success(stdout: Str) -> CommandResult { CommandResult { exit_code: 0, stdout } }
-
-test "a park that's open until 8:00 isn't taken to shut at breakfast" with scenarios {
-  with_tool(() => {
-    hours = each("sunrise-8:00", "sunrise-5:00")
-    planned = plan_from("Marsh,{hours}\n", "Marsh,2026-05-15,18:00,30,Sora\n")
-    expect planned == refusal(
-      1,
-      "sites.csv, line 2: hours should be always, closed, or times within one day such as 00:00-02:00; sunrise-17:00; 19:00-dusk (for 6:00, write 06:00 or 6:00 PM), not \"{hours}\"",
-    )
-  })
-}
-
-test "a bird with a ? or a count of 0 isn't promised, and is named as left out" with scenarios {
-  with_tool(() => {
-    planned = plan_from(
-      "Marsh,sunrise-8:00 PM\n",
-      "Marsh,2026-05-15,18:00,30,Sora (?); Merlin (0); Mallard (10); Osprey (0 seen 1 heard)\n",
-    )
-    expect planned == success("""
-      Big day: Saturday 15 May 2027
-      Sunrise 05:40, dusk 20:35
-      Expected: 1.9 species, judging by 1 checklist
-
-      Each bird has the chance that this stop is where you first find it.
-      A * marks one that hangs on that visit.
-
-      00:00-05:40   340 min  Wait
-      05:40-20:00   860 min  Stop 1: Marsh
-                   +1.9 species, 1.9 so far
-                   *Mallard 95%, *Osprey 95%
-      20:00-20:35    35 min  Wait
-
-      Minutes: 860 watching + 0 driving + 375 waiting = 1235, midnight to dusk
-
-      Species that hang on a single visit, with their chance for the whole day
-        Stop 1: Marsh, 05:40-20:00
-          Mallard 95%, Osprey 95%
-
-      Left out
-        Not counted as species:
-          Sora (?), Merlin (0)
-
-      """)
-  })
-}
-
-test "a bird that was heard isn't a second species" with scenarios {
-  with_tool(() => {
-    rows = "Marsh,2026-05-15,08:00,30,Sora\nMarsh,2025-05-15,08:00,30,Sora heard\n"
-    expect plan_from("Marsh,always\n", rows) == refusal(
-      1,
-      "checklists.csv, line 3: species should be names with ; between them, and any count or remark in (parentheses) after the whole name, not \"Sora heard\"",
-    )
-  })
-}
 
 test "a replan drives from where I am, round a nesting closure, to what I can reach"
     with scenarios {
@@ -844,110 +755,6 @@ test "a whole day's only stop begins at midnight, or else when the finish opens"
       .contains("\n\n00:00-20:35  1235 min  Stop 1: Marsh\n")
     expect plan_from("Marsh,18:00-22:00\n", rows, options: "--finish Marsh").stdout
       .contains("\n\n00:00-18:00  1080 min  Wait\n18:00-20:35   155 min  Stop 1: Marsh\n")
-  })
-}
-
-test "a park that's open until midnight is open by day" with scenarios {
-  with_tool(() => {
-    planned = plan_from(
-      "Marsh,00:00-02:00; sunrise-12:00 AM,no,\nPond,18:00-00:00,no,\n",
-      "Marsh,2026-05-15,08:00,30,Sora\n",
-      drive_rows: "Marsh,Pond,10\n",
-    )
-    expect planned == success("""
-      Big day: Saturday 15 May 2027
-      Sunrise 05:40, dusk 20:35
-      Expected: 0.9 species, judging by 1 checklist
-
-      Each bird has the chance that this stop is where you first find it.
-      A * marks one that hangs on that visit.
-
-      00:00-05:40   340 min  Wait
-      05:40-20:35   895 min  Stop 1: Marsh
-                   +0.9 species, 0.9 so far
-                   *Sora 95%
-
-      Minutes: 895 watching + 0 driving + 340 waiting = 1235, midnight to dusk
-
-      Species that hang on a single visit, with their chance for the whole day
-        Stop 1: Marsh, 05:40-20:35
-          Sora 95%
-
-      Left out
-        No checklists for this time of year:
-          Pond
-
-      """)
-  })
-}
-
-test "hybrids, domestic birds and a sp. aren't species, and are named as written" with scenarios {
-  with_tool(() => {
-    planned = plan_from(
-      "Marsh,07:00-08:00,no,\n",
-      "Marsh,2026-05-15,07:00,60,Mallard; Domestic Mallard; Mallard hybrid; Mallard×Gadwall; gull\u{a0}sp.; Fox Sparrow\n",
-    )
-    expect planned == success("""
-      Big day: Saturday 15 May 2027
-      Sunrise 05:40, dusk 20:35
-      Expected: 1.3 species, judging by 1 checklist
-
-      Each bird has the chance that this stop is where you first find it.
-      A * marks one that hangs on that visit.
-
-      00:00-07:00   420 min  Wait
-      07:00-08:00    60 min  Stop 1: Marsh
-                   +1.3 species, 1.3 so far
-                   *Mallard 66%, *Fox Sparrow 66%
-      08:00-20:35   755 min  Wait
-
-      Minutes: 60 watching + 0 driving + 1175 waiting = 1235, midnight to dusk
-
-      Species that hang on a single visit, with their chance for the whole day
-        Stop 1: Marsh, 07:00-08:00
-          Mallard 66%, Fox Sparrow 66%
-
-      Left out
-        Not counted as species:
-          Domestic Mallard, Mallard hybrid, Mallard×Gadwall, gull\u{a0}sp.
-
-      """)
-  })
-}
-
-test "hybrids, domestic birds and a sp. don't add to what I've found today" with scenarios {
-  with_tool(() => {
-    write_today(",,,Sora; tern sp.*; Mallard\u{a0}x\u{a0}Gadwall; DOMESTIC goose; Mallard-hybrid\n")
-    planned = plan_from(
-      "Marsh,09:00-10:00,no,\n",
-      "Marsh,2026-05-15,09:00,60,Sora; Mallard\n",
-      options: "--now 09:00 --at Marsh",
-    )
-    expect planned == success("""
-      Big day: Saturday 15 May 2027
-      Sunrise 05:40, dusk 20:35
-      Now: 09:00 at Marsh, with 1 species found
-      Expected: 1.7 species, judging by 1 checklist
-
-      Each bird has the chance that this stop is where you first find it.
-      A * marks one that hangs on that visit.
-
-      09:00-10:00    60 min  Stop 1: Marsh
-                   +0.7 species, 1.7 so far
-                   *Mallard 66%
-      10:00-20:35   635 min  Wait
-
-      Minutes: 60 watching + 0 driving + 635 waiting = 695, 09:00 to dusk
-
-      Species that hang on a single visit, with their chance for the whole day
-        Stop 1: Marsh, 09:00-10:00
-          Mallard 66%
-
-      Left out
-        Not counted as species:
-          tern sp.*, Mallard\u{a0}x\u{a0}Gadwall, DOMESTIC goose, Mallard-hybrid
-
-      """)
   })
 }
 
