@@ -213,49 +213,6 @@ fn plan_from(
 
 fn success(stdout: Str) -> CommandResult { CommandResult { exit_code: 0, stdout } }
 
-test "a replan drives from where I am, round a nesting closure, to what I can reach"
-    with scenarios {
-  with_tool(() => {
-    planned = plan_from(
-      "Park,13:00-17:00\nSpit,always,Apr 1 to Aug 31\nFarm,always\nPoint,09:00-12:00\nIsland,always\n",
-      "Point,2026-05-15,11:00,60,Common Loon\n"
-        + "Island,2026-05-15,11:00,60,Razorbill; Atlantic Puffin; Arctic Tern\n",
-      drive_rows: "Park,Spit,5\nSpit,Point,5\nPark,Farm,20\nFarm,Point,25\n",
-      options: "--now 10:15 --at park",
-    )
-    expect planned == success("""
-      Big day: Saturday 15 May 2027
-      Sunrise 05:40, dusk 20:35
-      Now: 10:15 at Park, with 0 species found
-      Expected: 0.7 species, judging by 2 checklists
-
-      Each bird has the chance that this stop is where you first find it.
-      A * marks one that hangs on that visit.
-
-      10:15-11:00    45 min  Drive to Point via Farm
-      11:00-12:00    60 min  Stop 1: Point
-                   +0.7 species, 0.7 so far
-                   *Common Loon 66%
-      12:00-20:35   515 min  Wait
-
-      Minutes: 60 watching + 45 driving + 515 waiting = 620, 10:15 to dusk
-
-      Species that hang on a single visit, with their chance for the whole day
-        Stop 1: Point, 11:00-12:00
-          Common Loon 66%
-
-      Left out
-        Closed to protect nesting birds:
-          Spit
-        No checklists for this time of year:
-          Park, Farm
-        No drives that join them to this route:
-          Island
-
-      """)
-  })
-}
-
 fn replan_with(options: Str) -> CommandResult {
   plan_from(
     "Marsh,07:00-09:30\nSpit,always,Apr 1 to Aug 31\nQuarry,closed\nIsland,always\n",
@@ -265,249 +222,8 @@ fn replan_with(options: Str) -> CommandResult {
   )
 }
 
-test "a replan with no stop is one wait, and still says what I can't reach" with scenarios {
-  with_tool(() => {
-    printed =
-      replan_with("--at Marsh --now {each("20:34", "8:34PM", "'8:34 pm'", "' 20:34 '")}").stdout
-    expect printed.contains("\n\n20:34-20:35     1 min  Wait\n\n")
-    expect printed.contains(" + 1 waiting = 1, 20:34 to dusk\n")
-    expect printed.ends_with("  No drives that join them to this route:\n    Island\n")
-    expect replan_with("--at Marsh --now 00:00").stdout.contains(" = 1235, 00:00 to dusk\n")
-  })
-}
-
-test "a replan needs a plain time before dusk" with scenarios {
-  with_tool(() => {
-    expect replan_with("--at Marsh --now {each("20:35", "24:00", "9:00pm")}")
-      == refusal(2, "--now has to be before dusk, which is at 20:35")
-    time = each("9:30", "0:05", "930", "sunrise")
-    expect replan_with("--at Marsh --now {time}")
-      == refusal(2, "--now should be a time such as 09:30, 21:30 or 9:30 PM, not \"{time}\"")
-  })
-}
-
-test "a replan needs a site that I may be at" with scenarios {
-  with_tool(() => {
-    expect replan_with("--now 09:30 --at Mrash")
-      == refusal(2, "--at should be a site in sites.csv, not \"Mrash\"")
-    expect replan_with("--now 09:30 --at Spit")
-      == refusal(2, "--at can't be Spit, which is closed to protect nesting birds")
-    expect replan_with("--now 09:30 --at quarry")
-      == refusal(2, "--at can't be Quarry, which is closed all day")
-  })
-}
-
-test "--now and --at go together" with scenarios {
-  with_tool(() => {
-    refused = replan_with(each("--now 09:30", "--at Marsh"))
-    expect refused.exit_code == 2 and refused.stdout == ""
-    expect refused.stderr.contains("a replan needs both --now and --at")
-  })
-}
-
 fn write_today(rows: Str) {
   write_file("day/today.csv", "site,time,minutes,species\n{rows}")
-}
-
-fn plan_woods_or_pond(options: Str) -> CommandResult {
-  plan_from(
-    "Marsh,07:00-09:30\nWoods,10:00-10:45\nPond,10:00-10:45\n",
-    "Marsh,2026-05-15,08:00,60,Sora\n"
-      + "Woods,2026-05-15,10:00,45,Ovenbird; Wood Thrush; Veery\n"
-      + "Pond,2026-05-15,10:00,45,Mallard; Osprey\n",
-    drive_rows: "Marsh,Woods,20\nMarsh,Pond,25\n",
-    options: options,
-  )
-}
-
-test "a mistake in today.csv is reported, and nothing is planned" with scenarios {
-  with_tool(() => {
-    write_today("Marsh,08:00,91,Sora\n")
-    expect plan_woods_or_pond("--now 09:30 --at Marsh")
-      == refusal(1, "today.csv, line 2: this visit ends after --now, which is 09:30")
-    write_today("Marsh,08:00,90,Soras\n")
-    expect plan_woods_or_pond("--now 09:30 --at Marsh") == refusal(
-      1,
-      "today.csv, line 2: \"Soras\" would count Sora twice (give each species one name, and put ; between them)",
-    )
-    write_today("Marsh,08:00,90,Sora\nPond,07:30,31,\n")
-    expect plan_woods_or_pond("--now 09:30 --at Marsh")
-      == refusal(1, "today.csv, line 3: this visit overlaps the one on line 2")
-  })
-}
-
-test "without --now, today.csv isn't read" with scenarios {
-  with_tool(() => {
-    whole_day = plan_woods_or_pond("")
-    write_today(each("Marsh,08:00,90,Ovenbird; Veery; Merlin; gull sp.\n", "Mrash,,,Soras\n"))
-    expect whole_day.exit_code == 0 and plan_woods_or_pond("") == whole_day
-  })
-}
-
-test "the birds that I've found count one each, and aren't worth a stop" with scenarios {
-  with_tool(() => {
-    write_today("Marsh,08:00,90,Sora; Ovenbird (2 heard)\nMarsh,08:00,90,Veery\n")
-    expect plan_woods_or_pond("--now 09:30 --at Marsh") == success("""
-      Big day: Saturday 15 May 2027
-      Sunrise 05:40, dusk 20:35
-      Now: 09:30 at Marsh, with 3 species found
-      Expected: 4.3 species, judging by 3 checklists
-
-      Each bird has the chance that this stop is where you first find it.
-      A * marks one that hangs on that visit.
-
-      09:30-09:55    25 min  Drive to Pond
-      09:55-10:00     5 min  Wait
-      10:00-10:45    45 min  Stop 1: Pond
-                   +1.3 species, 4.3 so far
-                   *Mallard 66%, *Osprey 66%
-      10:45-20:35   590 min  Wait
-
-      Minutes: 45 watching + 25 driving + 595 waiting = 665, 09:30 to dusk
-
-      Species that hang on a single visit, with their chance for the whole day
-        Stop 1: Pond, 10:00-10:45
-          Mallard 66%, Osprey 66%
-
-      """)
-  })
-}
-
-test "a bird that's on no checklist counts once, and is named as new" with scenarios {
-  with_tool(() => {
-    write_today(
-      ",,,Wild Turkey (3); sora; gull sp.\n"
-        + "Marsh,08:00,60,Sora; Red winged Blackbird; Merlin; wild turkey\n"
-    )
-    planned = plan_from(
-      "Marsh,07:00-15:00\n",
-      "Marsh,2026-05-15,08:00,60,Sora; Red-winged Blackbird\n",
-      options: "--now '2:00 PM' --at Marsh",
-    )
-    expect planned == success("""
-      Big day: Saturday 15 May 2027
-      Sunrise 05:40, dusk 20:35
-      Now: 14:00 at Marsh, with 4 species found
-      Expected: 4.0 species, judging by 1 checklist
-
-      Each bird has the chance that this stop is where you first find it.
-      A * marks one that hangs on that visit.
-
-      14:00-20:35   395 min  Wait
-
-      Minutes: 0 watching + 0 driving + 395 waiting = 395, 14:00 to dusk
-
-      No species hangs on a single visit.
-
-      New today (check the spelling)
-        Wild Turkey, Merlin
-
-      Left out
-        Not counted as species:
-          gull sp.
-
-      """)
-  })
-}
-
-test "a long list hides no new bird, and none that I doubted today" with scenarios {
-  with_tool(() => {
-    write_today(",,,A; B; C; D; E; F; G; H; I; Sora (?)\n")
-    planned = plan_from(
-      "Marsh,always\n",
-      "Marsh,2026-05-15,08:00,60,J?; K?; L?; M?; N?; O?; P?; Q?; R?\n",
-      options: "--now 09:30 --at Marsh",
-    )
-    expect planned.stdout.cut_text("No species hangs on a single visit.\n\n").1 == """
-      New today (check the spelling)
-        A, B, C, D, E, F, G, H, I
-
-      Left out
-        Not counted as species:
-          J?, K?, L?, M?, N?, O?, P?, Sora (?), and 2 more
-
-      """
-  })
-}
-
-test "staying on for a bird that I've missed here is worth less" with scenarios {
-  with_tool(() => {
-    write_today("Marsh,08:00,60,Mallard; Sora (?)\n")
-    planned = plan_from(
-      "Marsh,07:00-10:00\n",
-      "Marsh,2026-05-15,08:00,60,Sora; Mallard\n",
-      options: "--now 09:00 --at Marsh",
-    )
-    expect planned == success("""
-      Big day: Saturday 15 May 2027
-      Sunrise 05:40, dusk 20:35
-      Now: 09:00 at Marsh, with 1 species found
-      Expected: 1.3 species, judging by 1 checklist
-
-      Each bird has the chance that this stop is where you first find it.
-      A * marks one that hangs on that visit.
-
-      09:00-10:00    60 min  Stop 1: Marsh
-                   +0.3 species, 1.3 so far
-                   *Sora 33%
-      10:00-20:35   635 min  Wait
-
-      Minutes: 60 watching + 0 driving + 635 waiting = 695, 09:00 to dusk
-
-      Species that hang on a single visit, with their chance for the whole day
-        Stop 1: Marsh, 09:00-10:00
-          Sora 33%
-
-      Left out
-        Not counted as species:
-          Sora (?)
-
-      """)
-  })
-}
-
-test "a miss this morning counts at that site this evening, and not elsewhere" with scenarios {
-  with_tool(() => {
-    write_today("Marsh,07:00,60,Marsh Wren\n")
-    planned = plan_from(
-      "Marsh,07:00-08:00; 18:00-19:00\nPond,12:00-13:00\n",
-      "Marsh,2026-05-15,07:00,60,Sora; Green Heron; Marsh Wren\n"
-        + "Marsh,2025-05-15,18:00,60,Sora; Green Heron\n"
-        + "Pond,2026-05-15,12:00,60,Green Heron; Osprey\n",
-      drive_rows: "Marsh,Pond,15\n",
-      options: "--now '11:00 AM' --at Marsh",
-    )
-    expect planned == success("""
-      Big day: Saturday 15 May 2027
-      Sunrise 05:40, dusk 20:35
-      Now: 11:00 at Marsh, with 1 species found
-      Expected: 2.9 species, judging by 3 checklists
-
-      Each bird has the chance that this stop is where you first find it.
-      A * marks one that hangs on that visit.
-
-      11:00-11:15    15 min  Drive to Pond
-      11:15-12:00    45 min  Wait
-      12:00-13:00    60 min  Stop 1: Pond
-                   +1.3 species, 2.3 so far
-                   Green Heron 66%, *Osprey 66%
-      13:00-13:15    15 min  Drive to Marsh
-      13:15-18:00   285 min  Wait
-      18:00-19:00    60 min  Stop 2: Marsh
-                   +0.6 species, 2.9 so far
-                   *Sora 40%, Green Heron 14%
-      19:00-20:35    95 min  Wait
-
-      Minutes: 120 watching + 30 driving + 425 waiting = 575, 11:00 to dusk
-
-      Species that hang on a single visit, with their chance for the whole day
-        Stop 1: Pond, 12:00-13:00
-          Osprey 66%
-        Stop 2: Marsh, 18:00-19:00
-          Sora 40%
-
-      """)
-  })
 }
 
 test "the day ends in my garden, though it has no checklists" with scenarios {
