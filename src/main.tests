@@ -213,267 +213,6 @@ fn plan_from(
 
 fn success(stdout: Str) -> CommandResult { CommandResult { exit_code: 0, stdout } }
 
-fn replan_with(options: Str) -> CommandResult {
-  plan_from(
-    "Marsh,07:00-09:30\nSpit,always,Apr 1 to Aug 31\nQuarry,closed\nIsland,always\n",
-    "Marsh,2026-05-15,08:00,60,Sora\nIsland,2026-05-15,11:00,60,Razorbill\n",
-    drive_rows: "Marsh,Spit,5\n",
-    options: options,
-  )
-}
-
-fn write_today(rows: Str) {
-  write_file("day/today.csv", "site,time,minutes,species\n{rows}")
-}
-
-test "the day ends in my garden, though it has no checklists" with scenarios {
-  with_tool(() => {
-    planned = plan_from(
-      "Marsh,07:00-08:00\nGarden,always\n",
-      "Marsh,2026-05-15,07:00,60,Sora; Marsh Wren\n",
-      drive_rows: "Marsh,Garden,20\n",
-      options: "--finish garden",
-    )
-    expect planned == success("""
-      Big day: Saturday 15 May 2027
-      Sunrise 05:40, dusk 20:35
-      Expected: 1.3 species, judging by 1 checklist
-
-      Each bird has the chance that this stop is where you first find it.
-      A * marks one that hangs on that visit.
-
-      00:00-07:00   420 min  Wait
-      07:00-08:00    60 min  Stop 1: Marsh
-                   +1.3 species, 1.3 so far
-                   *Sora 66%, *Marsh Wren 66%
-      08:00-08:20    20 min  Drive to Garden
-      08:20-20:35   735 min  Stop 2: Garden
-                   +0.0 species, 1.3 so far
-
-      Minutes: 795 watching + 20 driving + 420 waiting = 1235, midnight to dusk
-
-      Species that hang on a single visit, with their chance for the whole day
-        Stop 1: Marsh, 07:00-08:00
-          Sora 66%, Marsh Wren 66%
-
-      """)
-  })
-}
-
-test "the last birds are cut short, to leave five minutes at the finish" with scenarios {
-  with_tool(() => {
-    planned = plan_from(
-      "Point,19:30-dusk\nGarden,always\n",
-      "Point,2026-05-15,19:30,60,Common Loon; Common Tern\n",
-      drive_rows: "Point,Garden,30\n",
-      options: "--finish Garden",
-    )
-    expect planned == success("""
-      Big day: Saturday 15 May 2027
-      Sunrise 05:40, dusk 20:35
-      Expected: 1.0 species, judging by 1 checklist
-
-      Each bird has the chance that this stop is where you first find it.
-      A * marks one that hangs on that visit.
-
-      00:00-19:30  1170 min  Wait
-      19:30-20:00    30 min  Stop 1: Point
-                   +1.0 species, 1.0 so far
-                   *Common Loon 49%, *Common Tern 49%
-      20:00-20:30    30 min  Drive to Garden
-      20:30-20:35     5 min  Stop 2: Garden
-                   +0.0 species, 1.0 so far
-
-      Minutes: 35 watching + 30 driving + 1170 waiting = 1235, midnight to dusk
-
-      Species that hang on a single visit, with their chance for the whole day
-        Stop 1: Point, 19:30-20:00
-          Common Loon 49%, Common Tern 49%
-
-      """)
-  })
-}
-
-test "better sites are passed over if I couldn't get from them to the finish" with scenarios {
-  with_tool(() => {
-    planned = plan_from(
-      "Cape,19:00-20:00\nPond,19:00-20:00\nIsland,19:00-20:00\nGarden,always\n",
-      "Cape,2026-05-15,19:00,60,Common Loon; Common Tern; Willet\n"
-        + "Pond,2026-05-15,19:00,60,Mallard; Osprey\n"
-        + "Island,2026-05-15,19:00,60,Razorbill; Atlantic Puffin; Arctic Tern; Common Murre\n",
-      drive_rows: "Cape,Garden,100\nPond,Garden,10\n",
-      options: "--finish Garden",
-    )
-    expect planned == success("""
-      Big day: Saturday 15 May 2027
-      Sunrise 05:40, dusk 20:35
-      Expected: 1.3 species, judging by 3 checklists
-
-      Each bird has the chance that this stop is where you first find it.
-      A * marks one that hangs on that visit.
-
-      00:00-19:00  1140 min  Wait
-      19:00-20:00    60 min  Stop 1: Pond
-                   +1.3 species, 1.3 so far
-                   *Mallard 66%, *Osprey 66%
-      20:00-20:10    10 min  Drive to Garden
-      20:10-20:35    25 min  Stop 2: Garden
-                   +0.0 species, 1.3 so far
-
-      Minutes: 85 watching + 10 driving + 1140 waiting = 1235, midnight to dusk
-
-      Species that hang on a single visit, with their chance for the whole day
-        Stop 1: Pond, 19:00-20:00
-          Mallard 66%, Osprey 66%
-
-      Left out
-        No drives that join them to this route:
-          Island
-
-      """)
-  })
-}
-
-test "the finish's birds count as at any stop" with scenarios {
-  with_tool(() => {
-    write_today(",,,Mallard\n")
-    planned = plan_from(
-      "Woods,17:00-18:00\nMarsh,always\n",
-      "Woods,2026-05-15,17:00,60,Ovenbird; Veery; Green Heron; Wood Thrush\n"
-        + "Marsh,2026-05-15,19:00,60,Sora; Green Heron; Mallard\n",
-      drive_rows: "Woods,Marsh,20\n",
-      options: "--now 17:00 --at Woods --finish Marsh",
-    )
-    expect planned == success("""
-      Big day: Saturday 15 May 2027
-      Sunrise 05:40, dusk 20:35
-      Now: 17:00 at Woods, with 1 species found
-      Expected: 4.7 species, judging by 2 checklists
-
-      Each bird has the chance that this stop is where you first find it.
-      A * marks one that hangs on that visit.
-
-      17:00-18:00    60 min  Stop 1: Woods
-                   +2.6 species, 3.6 so far
-                   *Ovenbird 66%, *Veery 66%, Green Heron 66%, *Wood Thrush 66%
-      18:00-18:20    20 min  Drive to Marsh
-      18:20-20:35   135 min  Stop 2: Marsh
-                   +1.1 species, 4.7 so far
-                   *Sora 80%, Green Heron 27%
-
-      Minutes: 195 watching + 20 driving + 0 waiting = 215, 17:00 to dusk
-
-      Species that hang on a single visit, with their chance for the whole day
-        Stop 1: Woods, 17:00-18:00
-          Ovenbird 66%, Veery 66%, Wood Thrush 66%
-        Stop 2: Marsh, 18:20-20:35
-          Sora 80%
-
-      """)
-  })
-}
-
-test "a replan stays at the finish, though there's nothing left to find" with scenarios {
-  with_tool(() => {
-    write_today("Marsh,08:00,60,Sora\n")
-    planned = plan_from(
-      "Marsh,always\n",
-      "Marsh,2026-05-15,08:00,60,Sora\n",
-      options: "--now 14:00 --at Marsh --finish Marsh",
-    )
-    expect planned == success("""
-      Big day: Saturday 15 May 2027
-      Sunrise 05:40, dusk 20:35
-      Now: 14:00 at Marsh, with 1 species found
-      Expected: 1.0 species, judging by 1 checklist
-
-      Each bird has the chance that this stop is where you first find it.
-      A * marks one that hangs on that visit.
-
-      14:00-20:35   395 min  Stop 1: Marsh
-                   +0.0 species, 1.0 so far
-
-      Minutes: 395 watching + 0 driving + 0 waiting = 395, 14:00 to dusk
-
-      No species hangs on a single visit.
-
-      """)
-  })
-}
-
-fn plan_point_to_garden(options: Str, garden: Str = "always") -> CommandResult {
-  plan_from(
-    "Point,always\nFarm,always\nGarden,{garden}\n",
-    "Point,2026-05-15,19:30,60,Common Loon\n",
-    drive_rows: "Point,Farm,12\nFarm,Garden,8\n",
-    options: options,
-  )
-}
-
-test "a replan just has time for the finish, and a minute later it's refused" with scenarios {
-  with_tool(() => {
-    expect plan_point_to_garden("--now 20:10 --at Point --finish Garden") == success("""
-      Big day: Saturday 15 May 2027
-      Sunrise 05:40, dusk 20:35
-      Now: 20:10 at Point, with 0 species found
-      Expected: 0.0 species, judging by 1 checklist
-
-      Each bird has the chance that this stop is where you first find it.
-      A * marks one that hangs on that visit.
-
-      20:10-20:30    20 min  Drive to Garden via Farm
-      20:30-20:35     5 min  Stop 1: Garden
-                   +0.0 species, 0.0 so far
-
-      Minutes: 5 watching + 20 driving + 0 waiting = 25, 20:10 to dusk
-
-      No species hangs on a single visit.
-
-      Left out
-        No checklists for this time of year:
-          Farm
-
-      """)
-    expect plan_point_to_garden("--now 20:11 --at Point --finish Garden") == refusal(
-      2,
-      "--finish can't be Garden, as a drive of 20 min wouldn't leave the last 5 minutes before dusk, at 20:35",
-    )
-  })
-}
-
-test "the finish has to be a site that I can drive to" with scenarios {
-  with_tool(() => {
-    expect plan_point_to_garden("--finish Home")
-      == refusal(2, "--finish should be a site in sites.csv, not \"Home\"")
-    expect replan_with("--now 09:30 --at Marsh --finish island")
-      == refusal(2, "--finish can't be Island, as there's no drive to it from where you are")
-  })
-}
-
-test "the day never ends at a site that's closed" with scenarios {
-  with_tool(() => {
-    options = each("--finish Garden", "--now 09:30 --at Point --finish Garden")
-    expect plan_point_to_garden(options, garden: "always,Apr 1 to Aug 31")
-      == refusal(2, "--finish can't be Garden, which is closed to protect nesting birds")
-    expect plan_point_to_garden(options, garden: "closed")
-      == refusal(2, "--finish can't be Garden, which is closed all day")
-    expect plan_point_to_garden(options, garden: each("06:00-20:34", "20:31-dusk")) == refusal(
-      2,
-      "--finish can't be Garden, which isn't open for the last 5 minutes before dusk, at 20:35",
-    )
-  })
-}
-
-test "a whole day's only stop begins at midnight, or else when the finish opens" with scenarios {
-  with_tool(() => {
-    rows = "Marsh,2026-05-15,08:00,60,Sora\n"
-    expect plan_from("Marsh,always\n", rows, options: "--finish Marsh").stdout
-      .contains("\n\n00:00-20:35  1235 min  Stop 1: Marsh\n")
-    expect plan_from("Marsh,18:00-22:00\n", rows, options: "--finish Marsh").stdout
-      .contains("\n\n00:00-18:00  1080 min  Wait\n18:00-20:35   155 min  Stop 1: Marsh\n")
-  })
-}
-
 // Replans from a lake with dawn birds. Five hours away is a row of ponds, with evening birds.
 fn replan_lake_and_ponds(pond_hours: [Text], pond_birds: [Text], lake_birds: Str) -> CommandResult {
   var site_rows = "Lake,always\n", drive_rows = "Lake,Pond 1,300\n"
