@@ -88,3 +88,39 @@ pub fn bird_name(number: Size) -> Text {
 pub fn birds_from(first: Size, count: Size) -> Text {
   List.filled_by(count, i => bird_name(first + i)).join(";")
 }
+
+// A whole map, as the rows of sites.csv, drives.csv and checklists.csv.
+pub data County { sites: Text = "", drives: Text = "", checklists: Text = "" }
+
+pub data Pond { hours: Text, birds: Text }
+
+// Ponds that are always open, each with birds of its own.
+pub fn open_ponds(count: Size, birds_each: Size) -> List<Pond> {
+  List.filled_by(count, i => {
+    Pond { hours: "always", birds: birds_from(100 + birds_each * i, birds_each) }
+  })
+}
+
+// "Lake" has dawn birds. A long `drive` away is "Pond 1", the first of a row that are each a `hop`
+// from the last, and have their birds at `pond_time`.
+pub fn lake_and_ponds(
+  lake_birds: Str,
+  ponds: [Pond],
+  pond_time: Str = "17:00",
+  drive: Int = 300,
+  hop: Int = 5,
+) -> County {
+  var county = County {
+    sites: "Lake,always\n",
+    drives: "Lake,Pond 1,{drive}\n",
+    checklists: yearly(3, "Lake", "06:00", lake_birds),
+  }
+
+  for i, pond in ponds {
+    county.sites.add("Pond {i + 1},{pond.hours}\n")
+    if i > 0 { county.drives.add("Pond {i},Pond {i + 1},{hop}\n") }
+    county.checklists.add(yearly(3, "Pond {i + 1}", pond_time, pond.birds))
+  }
+
+  county
+}

@@ -1,6 +1,6 @@
 // Which checklists count for a visit, and for how much.
 import server/scenarios
-import /src/main { Folder, printout }
+import /src/main { Folder, coast, printout }
 
 test "an owl from a list that runs into first light isn't sought by day" with scenarios {
   folder = Folder {
@@ -118,4 +118,8 @@ test "a bird from one short dawn list is a long shot in the afternoon" with scen
       Stop 1: Woods, 15:00-16:00
         Ovenbird 23%, Wood Thrush 3%
     """)
+}
+
+test "--season chooses which checklists count" with scenarios {
+  expect coast.plan("--effort 1 --season 3").stdout.contains("by 1 checklist\n")
 }

@@ -1,6 +1,6 @@
 // How the tide changes the chances, and what a stop says of it.
 import server/scenarios
-import /src/main { Folder, printout }
+import /src/main { Folder, coast, printout }
 
 test "the tide falls evenly to a low that comes tomorrow" with scenarios {
   folder = Folder {
@@ -75,4 +75,9 @@ test "the tide rises evenly from a low that came yesterday" with scenarios {
       Stop 1: Flats, 05:00-07:00
         Dunlin 16%
     """)
+}
+
+test "an inland day needs no tides.csv" with scenarios {
+  inland = Folder { ..coast, sites: coast.sites.replace("low", ""), tides: none }
+  expect inland.plan("--effort 1").stdout.contains("Dunlin")
 }
