@@ -10,6 +10,7 @@ pub data Folder {
   suns: Text = "2027-05-15,05:40,20:35\n",
   tides: Text? = none,
   today: Text? = none,
+  checklist_headings: Text = "site,date,time,minutes,species",
 }
 
 // A folder with a little of everything. The island is closed on 15 May, but not on 30 April.
@@ -37,7 +38,7 @@ pub fn Folder.run(self, arguments: Str) -> CommandResult {
   var result = CommandResult {}
   scenarios.run(main, autostart: false, () => {
     write_file("day/sites.csv", "site,hours,nesting,tide\n{@sites}")
-    write_file("day/checklists.csv", "site,date,time,minutes,species\n{@checklists}")
+    write_file("day/checklists.csv", "{@checklist_headings}\n{@checklists}")
     write_file("day/drives.csv", "from,to,minutes\n{@drives}")
     write_file("day/sun.csv", "date,sunrise,dusk\n{@suns}")
     if @tides is some(rows) { write_file("day/tides.csv", "date,time,tide\n{rows}") }

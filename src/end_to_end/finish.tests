@@ -196,3 +196,49 @@ test "a whole day's only stop begins at midnight, or else when the finish opens"
   expect Folder { sites: "Marsh,18:00-22:00\n", checklists }.plan("--finish Marsh").stdout
     .contains("\n\n00:00-18:00  1080 min  Wait\n18:00-20:35   155 min  Stop 1: Marsh\n")
 }
+
+test "an earlier visit to the finish is a stop of its own, and the last waits for the gate"
+    with scenarios {
+  folder = Folder {
+    sites: "Marsh,07:00-08:00; 19:35-dusk,no,\nWoods,09:00-10:00,no,\n",
+    checklists: "Marsh,2026-05-15,07:00,60,Sora\nWoods,2026-05-15,09:00,60,Veery\n",
+    drives: "Marsh,Woods,20\nWoods,Marsh,35\n",
+  }
+
+  expect folder.plan("--finish Marsh") == printout("""
+    Expected: 1.4 species, judging by 2 checklists
+
+    00:00-07:00   420 min  Wait
+    07:00-08:00    60 min  Stop 1: Marsh
+                 +0.7 species, 0.7 so far
+                 Sora 66%
+    08:00-08:20    20 min  Drive to Woods
+    08:20-09:00    40 min  Wait
+    09:00-10:00    60 min  Stop 2: Woods
+                 +0.6 species, 1.3 so far
+                 *Veery 66%
+    10:00-10:35    35 min  Drive to Marsh
+    10:35-19:35   540 min  Wait
+    19:35-20:35    60 min  Stop 3: Marsh
+                 +0.1 species, 1.4 so far
+                 Sora 3%
+
+    Minutes: 180 watching + 55 driving + 1000 waiting = 1235, midnight to dusk
+
+    Species that hang on a single visit, with their chance for the whole day
+      Stop 2: Woods, 09:00-10:00
+        Veery 66%
+    """)
+}
+
+test "a finish that shuts a minute before dusk is refused" with scenarios {
+  folder = Folder {
+    sites: "Marsh,07:00-20:34,no,\n",
+    checklists: "Marsh,2026-05-15,07:00,60,Sora\n",
+  }
+
+  expect folder.plan("--finish Marsh") == refusal(
+    2,
+    "--finish can't be Marsh, which isn't open for the last 5 minutes before dusk, at 20:35",
+  )
+}

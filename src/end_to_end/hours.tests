@@ -63,3 +63,55 @@ test "a park that's open until midnight is open by day" with scenarios {
         Pond
     """)
 }
+
+test "a closure that ended yesterday is over, and each listed drive keeps its time" with scenarios {
+  folder = Folder {
+    sites: """
+      Marsh,07:00-08:00,no,
+      Bridge,21:00-22:00,no,
+      Woods,08:40-09:40,Dec 1 to May 14,
+      Pond,09:40-10:40,no,
+      Spit,always,Dec 1 to May 15,
+      """,
+    checklists: """
+      Marsh,2026-05-15,07:00,60,Sora
+      Woods,2026-05-15,08:40,60,Veery
+      Pond,2026-05-15,09:40,60,Osprey
+      Spit,2026-05-15,12:00,60,Piping Plover
+      """,
+    drives: "Marsh,Woods,40\nMarsh,Bridge,5\nBridge,Woods,5\nWoods,Pond,0\nPond,Spit,5\n",
+  }
+
+  expect folder.plan() == printout("""
+    Expected: 2.0 species, judging by 3 checklists
+
+    00:00-07:00   420 min  Wait
+    07:00-08:00    60 min  Stop 1: Marsh
+                 +0.7 species, 0.7 so far
+                 *Sora 66%
+    08:00-08:40    40 min  Drive to Woods
+    08:40-09:40    60 min  Stop 2: Woods
+                 +0.6 species, 1.3 so far
+                 *Veery 66%
+    09:40-10:40    60 min  Stop 3: Pond
+                 +0.7 species, 2.0 so far
+                 *Osprey 66%
+    10:40-20:35   595 min  Wait
+
+    Minutes: 180 watching + 40 driving + 1015 waiting = 1235, midnight to dusk
+
+    Species that hang on a single visit, with their chance for the whole day
+      Stop 1: Marsh, 07:00-08:00
+        Sora 66%
+      Stop 2: Woods, 08:40-09:40
+        Veery 66%
+      Stop 3: Pond, 09:40-10:40
+        Osprey 66%
+
+    Left out
+      Closed to protect nesting birds:
+        Spit
+      No checklists for this time of year:
+        Bridge
+    """)
+}

@@ -113,3 +113,44 @@ test "hybrids, domestic birds and a sp. don't add to what I've found today" with
         tern sp.*, Mallard\u{a0}x\u{a0}Gadwall, DOMESTIC goose, Mallard-hybrid
     """)
 }
+
+test "only the four kinds of remark rule a bird out, so gull (sp.) counts" with scenarios {
+  folder = Folder {
+    sites: "Marsh,07:00-08:00,no,\n",
+    checklists: "Marsh,2026-05-15,07:00,60,\"gull (sp.); Mallard (x Gadwall); Fox Sp\u{ad}arrow; Sora (males (0); females (2)); Veery (heard) ( 0 ); Osprey (far off (or a gull?)); Wood Duck (with 2 domestic ducks); Gadwall x; tern\u{200b}sp\"\n",
+  }
+
+  expect folder.plan() == printout("""
+    Expected: 2.6 species, judging by 1 checklist
+
+    00:00-07:00   420 min  Wait
+    07:00-08:00    60 min  Stop 1: Marsh
+                 +2.6 species, 2.6 so far
+                 *gull 66%, *Mallard 66%, *Fox Sp\u{ad}arrow 66%, *Sora 66%
+    08:00-20:35   755 min  Wait
+
+    Minutes: 60 watching + 0 driving + 1175 waiting = 1235, midnight to dusk
+
+    Species that hang on a single visit, with their chance for the whole day
+      Stop 1: Marsh, 07:00-08:00
+        gull 66%, Mallard 66%, Fox Sp\u{ad}arrow 66%, Sora 66%
+
+    Left out
+      Not counted as species:
+        Veery (heard) ( 0 ), Osprey (far off (or a gull?)),
+        Wood Duck (with 2 domestic ducks), Gadwall x, tern\u{200b}sp
+    """)
+}
+
+test "today.csv can't have the singular of a checklist's plural" with scenarios {
+  folder = Folder {
+    sites: "Marsh,always,no,\n",
+    checklists: "Marsh,2026-05-15,07:00,60,Canada Geese\n",
+    today: ",,,Canada Goose\n",
+  }
+
+  expect folder.plan("--now 09:00 --at Marsh") == refusal(
+    1,
+    "today.csv, line 2: \"Canada Geese\" in checklists.csv would count Canada Goose twice (give each species one name, and put ; between them)",
+  )
+}

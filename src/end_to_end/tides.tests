@@ -81,3 +81,36 @@ test "an inland day needs no tides.csv" with scenarios {
   inland = Folder { ..coast, sites: coast.sites.replace("low", ""), tides: none }
   expect inland.plan("--effort 1").stdout.contains("Dunlin")
 }
+
+test "a list whose middle is past midnight has the next date's tide" with scenarios {
+  folder = Folder {
+    sites: "Flats,00:00-04:00,no,high\n",
+    checklists: "Flats,2026-05-14,23:30,120,Clapper Rail\n",
+    tides: """
+      2026-05-14,18:10,high
+      2026-05-15,00:30,low
+      2026-05-15,06:45,high
+      2027-05-14,19:45,high
+      2027-05-15,02:00,low
+      2027-05-15,08:15,high
+      2027-05-15,14:25,low
+      2027-05-15,20:40,high
+      """,
+  }
+
+  expect folder.plan() == printout("""
+    Tides: low 02:00, high 08:15, low 14:25, high 20:40
+    Expected: 0.7 species, judging by 1 checklist
+
+    00:00-04:00   240 min  Stop 1: Flats
+                 +0.7 species, 0.7 so far, tide falling to low to rising
+                 *Clapper Rail 74%
+    04:00-20:35   995 min  Wait
+
+    Minutes: 240 watching + 0 driving + 995 waiting = 1235, midnight to dusk
+
+    Species that hang on a single visit, with their chance for the whole day
+      Stop 1: Flats, 00:00-04:00
+        Clapper Rail 74%
+    """)
+}
