@@ -92,6 +92,8 @@ pub fn birds_from(first: Size, count: Size) -> Text {
 // A whole map, as the rows of sites.csv, drives.csv and checklists.csv.
 pub data County { sites: Text = "", drives: Text = "", checklists: Text = "" }
 
+pub fn County.whole_day(self) -> Day { may_day(@sites, @drives) }
+
 pub data Pond { hours: Text, birds: Text }
 
 // Ponds that are always open, each with birds of its own.

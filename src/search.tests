@@ -1,5 +1,5 @@
 import ./clock
-import ./helpers { bird_name, birds_from, ending_at, forecast_for, may_day, rest_of, span, yearly }
+import ./helpers { County, birds_from, ending_at, forecast_for, may_day, rest_of, span, yearly }
 import ./prospects
 import ./tally
 
@@ -75,68 +75,12 @@ test "with nothing to find, there are no stops" {
   expect best_stops(today, forecast_for(today, yearly(3, "a", "07:00", "Jay"))).is_empty()
 }
 
-// The best total of any route that goes on from `stops` with its times on a ten-minute grid.
+// The best total of any route that goes on from `stops`, with each stay a multiple of ten minutes,
+// apart from a last one at the finish. It's 0 if none of them ends as the day has to. Each site has
+// one opening period.
 fn best_by_trying_all(today: Day, forecast: Forecast, stops: [Stop]) -> F64 {
-  var best = tallied_species(forecast, stops)
-  for site, place in today.sites {
-    var drive: clock.Minutes = 0, start = place.hours[0].start
-    if stops.last() is some(last) {
-      if last.site == site { continue }
-      drive = today.roads.minutes(last.site, site) else continue
-      start = max(start, last.watch.end + drive)
-    } else if today.now is some(now) {
-      drive = today.roads.minutes(now.site, site) else continue
-      start = max(start, now.time + drive)
-    }
-
-    for end in start + 10..=place.hours[0].end by 10 {
-      stop = Stop { site, drive, watch: clock.Span { start, end } }
-      best = max(best, best_by_trying_all(today, forecast, stops + [stop]))
-    }
-  }
-
-  best
-}
-
-// Returns a day of four sites that close by 07:40, and the rows of its checklists.csv.
-fn small_world(edit rng: random.Rng) -> (Day, Text) {
-  var site_rows = "", drive_rows = "", checklist_rows = ""
-  for site in 0..4 {
-    site_rows.add("{site},06:{rng.below(3)}0-07:{rng.between(1, 4)}0\n")
-    for other in 0..site { drive_rows.add("{site},{other},{rng.between(1, 3)}0\n") }
-    for count in 1..=4 {
-      birds = List.filled_by(3, _ => bird_name(rng.below(12))).join(";")
-      checklist_rows.add(yearly(count, "{site}", "0{rng.between(6, 8)}:00", birds))
-    }
-  }
-
-  (may_day(site_rows, drive_rows), checklist_rows)
-}
-
-test "in a small world, the plan is as good as the best of all routes on a grid" {
-  var rng = random.new(u64(each(0..12)))
-  (today, checklist_rows) = small_world(edit rng)
-  forecast = forecast_for(today, checklist_rows)
-  stops = best_stops(today, forecast)
-  expect tallied_species(forecast, stops)
-    >= best_by_trying_all(today, forecast, []) - 4.0 * cost_per_stop
-}
-
-test "in a small world, a replan is as good as the best of all routes on a grid" {
-  var rng = random.new(u64(each(0..24)))
-  (whole_day, checklist_rows) = small_world(edit rng)
-  here = "{rng.below(4)}"
-  today = rest_of(whole_day, "06:{rng.between(1, 3)}0", here)
-  found = List.filled_by(3, _ => bird_name(rng.below(12))).join(";")
-  forecast = forecast_for(today, checklist_rows, today_rows: "{here},05:20,50,{found}\n")
-  expect tallied_species(forecast, best_stops(today, forecast))
-    >= best_by_trying_all(today, forecast, []) - 4.0 * cost_per_stop
-}
-
-// As best_by_trying_all, of the routes that end at the finish. It's 0 if none of them goes on from
-// `stops`. Each site has one opening period.
-fn best_ending_by_trying_all(today: Day, forecast: Forecast, stops: [Stop]) -> F64 {
-  var best = 0.0
+  may_end = today.finish is none or (stops.last() is some(last) and ends_day(today, last))
+  var best = if may_end { tallied_species(forecast, stops) } else { 0.0 }
   for site, place in today.sites {
     if stops.last()?.site == site { continue }
     var drive: clock.Minutes = 0
@@ -146,11 +90,9 @@ fn best_ending_by_trying_all(today: Day, forecast: Forecast, stops: [Stop]) -> F
 
     start = max(place.hours[0].start, (stops.last()?.watch.end else today.start_time()) + drive)
     for end in start + 5..=min(place.hours[0].end, today.sun.dusk) {
-      longer = stops + [Stop { site, drive, watch: clock.Span { start, end } }]
-      if end == today.sun.dusk and site == today.finish?.site {
-        best = max(best, tallied_species(forecast, longer))
-      } else if (end - start) % 10 == 0 {
-        best = max(best, best_ending_by_trying_all(today, forecast, longer))
+      stop = Stop { site, drive, watch: clock.Span { start, end } }
+      if (end - start) % 10 == 0 or ends_day(today, stop) {
+        best = max(best, best_by_trying_all(today, forecast, stops + [stop]))
       }
     }
   }
@@ -158,42 +100,78 @@ fn best_ending_by_trying_all(today: Day, forecast: Forecast, stops: [Stop]) -> F
   best
 }
 
-// Returns a day of four sites that open after 18:00, and the rows of its checklists.csv. Site 0 is
-// open until dusk. The drives differ by direction, and a chain of them may beat a listed one.
-fn small_evening(edit rng: random.Rng) -> (Day, Text) {
-  var site_rows = "", drive_rows = "", checklist_rows = ""
+fn ends_day(today: Day, stop: Stop) -> Bool {
+  stop.site == today.finish?.site and stop.watch.end == today.sun.dusk
+}
+
+fn expect_best_on_grid(today: Day, forecast: Forecast) {
+  expect tallied_species(forecast, best_stops(today, forecast))
+    >= best_by_trying_all(today, forecast, []) - 4.0 * cost_per_stop
+}
+
+// In the morning, the sites close by 07:40. In the evening, they open after 18:00, and site 0 is
+// open until dusk. The drives then differ by direction, and a site may have no checklists.
+type PartOfDay = morning | evening
+
+// Four sites, which are open so briefly that every route can be tried.
+fn small_world(part_of_day: PartOfDay, edit rng: random.Rng) -> County {
+  is_morning = part_of_day == :morning
+  var county = County {}
   for site in 0..4 {
-    closes = if site == 0 { "dusk" } else { "19:{rng.between(2, 5)}5" }
-    site_rows.add("{site},18:{rng.between(1, 4)}0-{closes}\n")
-    for other in 0..4 {
-      if other != site { drive_rows.add("{site},{other},{rng.between(1, 3)}0\n") }
+    county.sites.add("{site},{brief_hours(part_of_day, site, edit rng)}\n")
+    for other in 0..if is_morning { site } else { 4 } {
+      if other != site { county.drives.add("{site},{other},{rng.between(1, 3)}0\n") }
     }
 
-    for count in 1..=rng.below(5) {
-      birds = List.filled_by(3, _ => bird_name(rng.below(12))).join(";")
-      checklist_rows.add(yearly(count, "{site}", "{rng.between(17, 19)}:00", birds))
+    for count in 1..=if is_morning { 4 } else { rng.below(5) } {
+      birds = three_birds(edit rng)
+      hour = if is_morning { rng.between(6, 8) } else { rng.between(17, 19) }
+      county.checklists.add(yearly(count, "{site}", clock.format(60 * hour), birds))
     }
   }
 
-  (may_day(site_rows, drive_rows), checklist_rows)
+  county
+}
+
+fn brief_hours(part_of_day: PartOfDay, site: Size, edit rng: random.Rng) -> Text {
+  if part_of_day == :morning { return "06:{rng.below(3)}0-07:{rng.between(1, 4)}0" }
+  closes = if site == 0 { "dusk" } else { "19:{rng.between(2, 5)}5" }
+  "18:{rng.between(1, 4)}0-{closes}"
+}
+
+fn three_birds(edit rng: random.Rng) -> Text {
+  List.filled_by(3, _ => helpers.bird_name(rng.below(12))).join(";")
+}
+
+test "in a small world, the plan is as good as the best of all routes on a grid" {
+  var rng = random.new(u64(each(0..12)))
+  county = small_world(:morning, edit rng)
+  today = county.whole_day()
+  expect_best_on_grid(today, forecast_for(today, county.checklists))
+}
+
+test "in a small world, a replan is as good as the best of all routes on a grid" {
+  var rng = random.new(u64(each(0..24)))
+  county = small_world(:morning, edit rng)
+  here = "{rng.below(4)}"
+  today = rest_of(county.whole_day(), "06:{rng.between(1, 3)}0", here)
+  today_rows = "{here},05:20,50,{three_birds(edit rng)}\n"
+  expect_best_on_grid(today, forecast_for(today, county.checklists, today_rows: today_rows))
 }
 
 test "in a small world, a plan with a finish is as good as the best of all routes on a grid" {
   var rng = random.new(u64(each(0..24)))
-  (whole_day, checklist_rows) = small_evening(edit rng)
-  replan = rest_of(whole_day, "18:{rng.between(1, 5)}0", "{rng.below(4)}")
-  today = ending_at(if each(false, true) { replan } else { whole_day }, "0")
-  forecast = forecast_for(today, checklist_rows)
-  expect tallied_species(forecast, best_stops(today, forecast))
-    >= best_ending_by_trying_all(today, forecast, []) - 4.0 * cost_per_stop
+  county = small_world(:evening, edit rng)
+  replan = rest_of(county.whole_day(), "18:{rng.between(1, 5)}0", "{rng.below(4)}")
+  today = ending_at(if each(false, true) { replan } else { county.whole_day() }, "0")
+  expect_best_on_grid(today, forecast_for(today, county.checklists))
 }
 
 test "a finish with good dawn birds is visited then too, if an evening bird is worth leaving for" {
   today = ending_at(may_day("marsh,always\npoint,19:00-19:30\n", "marsh,point,20\n"), "marsh")
   forecast = forecast_for(
     today,
-    yearly(5, "marsh", "06:00", List.filled_by(30, i => bird_name(i)).join(";"))
-      + yearly(5, "point", "19:00", "Loon"),
+    yearly(5, "marsh", "06:00", birds_from(0, 30)) + yearly(5, "point", "19:00", "Loon"),
   )
   expect site_names(today, best_stops(today, forecast)) == ["marsh", "point", "marsh"]
 }
@@ -207,8 +185,30 @@ test "the finish is the only stop, if any other would cost more birds than it fi
 
 type SiteNumber = Int where 0 <= it < 3
 
-test "the search's fast total is the one that's printed" (visits: List<(SiteNumber, u8)>) {
-  today = may_day("a,always\nb,always,,low\nc,always\n", "a,b,10\nb,c,10\n")
+// A wish for each site, with the minutes by which it's longer than the shortest stay.
+type Visits = List<(SiteNumber, u8)>
+
+fn three_in_a_row() -> Day {
+  may_day("a,always\nb,always,,low\nc,always\n", "a,b,10\nb,c,10\n")
+}
+
+fn expect_fast_total_agrees(today: Day, forecast: Forecast, visits: Visits, found_already: F64) {
+  wishes = visits.map(((site, extra)) => Wish {
+    site,
+    stay: 5 + Int(extra),
+    during: span("0:00", "24:00"),
+  })
+
+  stops = route.lay_out(today, wishes)
+  var scorer = Scorer(forecast)
+  fast_total = found_already + scorer.expected_species(forecast, stops)
+
+  // A tally rounds by up to two millionths, for each of five species at each stop.
+  expect (fast_total - tallied_species(forecast, stops)).abs() <= 1e-5 * F64(stops.size)
+}
+
+test "the search's fast total is the one that's printed" (visits: Visits) {
+  today = three_in_a_row()
   forecast = forecast_for(
     today,
     yearly(5, "a", "02:00", "A;B")
@@ -216,24 +216,11 @@ test "the search's fast total is the one that's printed" (visits: List<(SiteNumb
       + yearly(4, "b", "09:00", "C;D;A")
       + yearly(2, "c", "03:00", "E;A"),
   )
-  wishes = visits.map(((site, extra)) => Wish {
-    site,
-    stay: 5 + Int(extra),
-    during: span("0:00", "24:00"),
-  })
-
-  stops = route.lay_out(today, wishes)
-  var scorer = Scorer(forecast)
-
-  // A tally rounds by up to two millionths, for each of five species at each stop.
-  expect (scorer.expected_species(forecast, stops) - tallied_species(forecast, stops)).abs()
-    <= 1e-5 * F64(stops.size)
+  expect_fast_total_agrees(today, forecast, visits, found_already: 0.0)
 }
 
-test "in a replan, the search's fast total is what the printed one adds" (
-  visits: List<(SiteNumber, u8)>,
-) {
-  today = rest_of(may_day("a,always\nb,always,,low\nc,always\n", "a,b,10\nb,c,10\n"), "08:00", "c")
+test "in a replan, the search's fast total is what the printed one adds" (visits: Visits) {
+  today = rest_of(three_in_a_row(), "08:00", "c")
   forecast = forecast_for(
     today,
     yearly(3, "a", "07:00", "A;B;C")
@@ -241,99 +228,90 @@ test "in a replan, the search's fast total is what the printed one adds" (
       + yearly(2, "c", "12:00", "E;A"),
     today_rows: "a,06:00,30,B\nb,06:40,20,\na,07:10,30,F\n",
   )
-  wishes = visits.map(((site, extra)) => Wish {
-    site,
-    stay: 5 + Int(extra),
-    during: span("0:00", "24:00"),
-  })
-
-  stops = route.lay_out(today, wishes)
-  var scorer = Scorer(forecast)
-  expect (2.0 + scorer.expected_species(forecast, stops) - tallied_species(forecast, stops)).abs()
-    <= 1e-5 * F64(stops.size)
+  expect_fast_total_agrees(today, forecast, visits, found_already: 2.0)
 }
 
-// A county of sites that are ten minutes apart, where each has six birds that the others don't.
-// `kinds` is how many such sets there are, which repeat if there are more sites.
-data County { name: Text, size: Size, kinds: Size }
+// Sites that are ten minutes apart, where each has six birds that the others don't. `kinds` is how
+// many such sets there are, which repeat if there are more sites.
+data Group { name: Text, size: Size, kinds: Size }
 
-// The total of the plan for these counties, if `drive` joins each one's first site to the next's.
-fn planned_total(counties: [County], drive: Int) -> F64 {
-  var site_rows = "", drive_rows = "", checklist_rows = ""
-  for i, county in counties {
+// The total of the plan for these groups, if `drive` joins each one's first site to the next's.
+fn planned_total(groups: [Group], drive: Int) -> F64 {
+  var county = County {}
+  for i, group in groups {
     if i > 0 {
-      drive_rows.add("{counties[i - 1].name}0,{county.name}0,{drive}\n")
+      county.drives.add("{groups[i - 1].name}0,{group.name}0,{drive}\n")
     }
 
-    for site in 0..county.size {
-      name = "{county.name}{site}"
-      site_rows.add("{name},sunrise-dusk\n")
-      if site > 0 { drive_rows.add("{county.name}0,{name},5\n") }
-      kind = Char(u8(97 + site % county.kinds))
-      birds = "abcdef".chars.map(letter => "{county.name} {kind}{letter}").join(";")
-      for time in ["08:00", "12:00", "16:00"] { checklist_rows.add(yearly(2, name, time, birds)) }
+    for site in 0..group.size {
+      kind = Char(u8(97 + site % group.kinds))
+      birds = "abcdef".chars.map(letter => "{group.name} {kind}{letter}").join(";")
+      add_to_group(edit county, group.name, site, birds)
     }
   }
 
-  today = may_day(site_rows, drive_rows)
-  forecast = forecast_for(today, checklist_rows)
+  today = county.whole_day()
+  forecast = forecast_for(today, county.checklists)
   tallied_species(forecast, best_stops(today, forecast))
 }
 
+// Adds a site that has these birds all day, and is five minutes from its group's site 0.
+fn add_to_group(edit county: County, group: Str, site: Size, birds: Str) {
+  name = "{group}{site}"
+  county.sites.add("{name},sunrise-dusk\n")
+  if site > 0 { county.drives.add("{group}0,{name},5\n") }
+  for time in ["08:00", "12:00", "16:00"] { county.checklists.add(yearly(2, name, time, birds)) }
+}
+
 test "a few good sites aren't lost among many poor ones that are a long drive away" {
-  home = County { name: "home", size: 20, kinds: 2 }
-  coast = County { name: "coast", size: 3, kinds: 3 }
+  home = Group { name: "home", size: 20, kinds: 2 }
+  coast = Group { name: "coast", size: 3, kinds: 3 }
   expect planned_total([home, coast], 830) >= 0.99 * planned_total([coast], 0)
 }
 
-type Counties = List<(CountySize, CountySize)> where 2 <= it.size <= 4
-type CountySize = Int where 1 <= it <= 6
+type GroupShapes = List<(GroupSize, GroupSize)> where 2 <= it.size <= 4
+type GroupSize = Int where 1 <= it <= 6
 type LongDrive = Int where 60 <= it <= clock.minutes_per_day
 
-test "joining counties by road never costs more than 2% of the best one's day" (
-  shapes: Counties,
+test "joining groups of sites by road never costs more than 2% of the best one's day" (
+  shapes: GroupShapes,
   drive: LongDrive,
 ) {
   set_time_limit(120s)
 
-  // The first county is the birder's home, so it has the most sites.
-  counties = List.filled_by(shapes.size, i => County {
+  // The first group is the birder's home, so it has the most sites.
+  groups = List.filled_by(shapes.size, i => Group {
     name: ["home", "coast", "hills", "lakes"][i],
     size: shapes[i].0 * if i == 0 { 4 } else { 1 },
     kinds: shapes[i].1,
   })
 
-  joined = planned_total(counties, drive)
-  for county in counties { expect joined >= 0.98 * planned_total([county], 0) }
+  joined = planned_total(groups, drive)
+  for group in groups { expect joined >= 0.98 * planned_total([group], 0) }
 }
 
 test "a finish's own birds don't keep the route from better sites that are a long drive away" {
-  var site_rows = "home,always\n", drive_rows = "home,coast0,240\n", coast_rows = ""
+  var county = County { sites: "home,always\n", drives: "home,coast0,240\n" }
   for site in 0..8 {
-    site_rows.add("coast{site},sunrise-dusk\n")
-    if site > 0 { drive_rows.add("coast0,coast{site},5\n") }
-    birds = List.filled_by(6, i => bird_name(100 + 6 * site + i)).join(";")
-    for time in ["08:00", "12:00", "16:00"] {
-      coast_rows.add(yearly(2, "coast{site}", time, birds))
-    }
+    add_to_group(edit county, "coast", site, birds_from(100 + 6 * site, 6))
   }
 
   // Home beats any few of the coast's sites, but only around noon.
-  var home_rows = yearly(2, "home", "12:00", List.filled_by(30, i => bird_name(i)).join(";"))
+  var home_rows = yearly(2, "home", "12:00", birds_from(0, 30))
   for time in ["06:00", "09:00", "15:00", "17:00", "19:00"] {
     home_rows.add(yearly(20, "home", time, ""))
   }
 
-  whole_day = may_day(site_rows, drive_rows)
+  whole_day = county.whole_day()
   today = ending_at(each(whole_day, rest_of(whole_day, "07:00", "home")), "home")
-  forecast = forecast_for(today, home_rows + coast_rows)
-  coast_stops = best_stops(today, forecast_for(today, coast_rows))
+  forecast = forecast_for(today, home_rows + county.checklists)
+  coast_stops = best_stops(today, forecast_for(today, county.checklists))
   expect tallied_species(forecast, best_stops(today, forecast))
     >= 0.98 * tallied_species(forecast, coast_stops)
 }
 
-// A lake with dawn birds, and a long drive away, a row of ponds that each have a few later ones.
-data LakeAndPonds {
+// The numbers that make one county of `helpers.lake_and_ponds`.
+data PondShape {
   lake_birds: LakeBirds,
   ponds: PondCount,
   birds_per_pond: PondBirds,
@@ -371,41 +349,39 @@ fn best_along_the_row(today: Day, forecast: Forecast) -> F64 {
 type Occasion = whole_day | replan | replan_with_finish
 
 // The total of the plan at the default effort, as a part of the best plain route's.
-fn part_of_plain_total(county: LakeAndPonds, occasion: Occasion) -> F64 {
-  var site_rows = "lake,always\n", drive_rows = "lake,pond0,{county.drive}\n"
-  var checklist_rows = yearly(3, "lake", "06:00", birds_from(0, county.lake_birds))
-  for pond in 0..county.ponds {
-    site_rows.add("pond{pond},always\n")
-    if pond > 0 { drive_rows.add("pond{pond - 1},pond{pond},{county.hop}\n") }
-    birds = birds_from(100 + 10 * pond, county.birds_per_pond)
-    checklist_rows.add(yearly(3, "pond{pond}", clock.format(county.pond_time), birds))
-  }
-
-  whole_day = may_day(site_rows, drive_rows)
-  replan = rest_of(whole_day, "10:00", "lake")
+fn part_of_plain_total(shape: PondShape, occasion: Occasion) -> F64 {
+  county = helpers.lake_and_ponds(
+    birds_from(0, shape.lake_birds),
+    helpers.open_ponds(shape.ponds, shape.birds_per_pond),
+    clock.format(shape.pond_time),
+    shape.drive,
+    shape.hop,
+  )
+  whole_day = county.whole_day()
+  replan = rest_of(whole_day, "10:00", "Lake")
   today = match occasion {
     :whole_day => whole_day
     :replan => replan
-    :replan_with_finish => ending_at(replan, "pond0")
+    :replan_with_finish => ending_at(replan, "Pond 1")
   }
 
-  forecast = forecast_for(today, checklist_rows)
+  forecast = forecast_for(today, county.checklists)
   stops = route.lay_out(today, best_wishes(today, forecast, 10))
   tallied_species(forecast, stops) / best_along_the_row(today, forecast)
 }
 
 test "small sites that are only worth a long drive together aren't missed" (
-  county: LakeAndPonds,
+  shape: PondShape,
   occasion: Occasion,
 ) {
   set_time_limit(120s)
-  expect part_of_plain_total(county, occasion) >= 0.98
+  expect part_of_plain_total(shape, occasion) >= 0.98
 }
 
 test "ponds that only just beat staying at the lake aren't missed" {
   set_time_limit(120s)
   (lake_birds, ponds, pond_time, drive, hop) =
     each((10, 12, 900, 251, 5), (14, 11, 936, 282, 4), (23, 7, 975, 236, 3))
-  county = LakeAndPonds { lake_birds, ponds, birds_per_pond: 1, pond_time, drive, hop }
-  expect part_of_plain_total(county, each(Occasion.all)) >= 0.98
+  shape = PondShape { lake_birds, ponds, birds_per_pond: 1, pond_time, drive, hop }
+  expect part_of_plain_total(shape, each(Occasion.all)) >= 0.98
 }
