@@ -22,8 +22,8 @@ pub data Inputs {
 // Something that's wrong in a file, or missing from it.
 pub data BadInput { message: Text }
 
-pub fn read_folder(folder: Path, season: Season, request: Request?, finish: Text?) -> Inputs {
-  claim if succeeds and finish is some(name) {
+pub fn read_folder(folder: Path, season: Season, request: Request) -> Inputs {
+  claim if succeeds and request.finish is some(name) {
     result.today.finish is some(end) and result.today.sites[end.site].key() == sites.key_of(name)
   }
 
@@ -33,8 +33,7 @@ pub fn read_folder(folder: Path, season: Season, request: Request?, finish: Text
   all_sites = parse_file(folder, "sites.csv", text => sites.parse(text, todays_sun))
   drives = parse_file(folder, "drives.csv", text => roads.parse(text, all_sites))
   var today = Day(date, todays_sun, all_sites, drives)
-  if request is some(asked) { today.start_from(asked.now_on(today, all_sites)) }
-  if finish is some(name) { requests.set_finish(name, edit today, all_sites) }
+  request.apply_to(edit today, all_sites)
 
   tide_table = parse_file(
     folder,

@@ -10,7 +10,7 @@ import ./itinerary { Itinerary }
 import ./omissions
 import ./page { Page }
 import ./plan { Plan }
-import ./requests { Request }
+import ./requests { Replan, Request }
 
 // Plans one day's birding, from midnight to dusk, to find the most species. FOLDER has sites.csv,
 // checklists.csv, drives.csv and sun.csv, and tides.csv if any site is tidal. A replan also reads
@@ -37,7 +37,9 @@ Options is cli.Cli {
 type SeasonDays = Int where 0 <= it <= 366
 type Effort = Int where 1 <= it <= 1000
 
-fn Options.request(self) -> Request? { Request { time: try @now, site: try @at } }
+fn Options.request(self) -> Request { Request { replan: @replan(), finish: @finish } }
+
+fn Options.replan(self) -> Replan? { Replan { time: try @now, site: try @at } }
 
 fn report(given: Inputs, effort: Effort) -> Text {
   forecast = Forecast(given.today, given.history, given.suns, given.tide_table, given.progress)
@@ -53,7 +55,7 @@ fn main() -> u8 {
   options = cli.read<Options>("bigday") catch e { return cli.report(e) }
   season = Season { big_day: options.date, days: options.season }
   folder = options.folder.path()
-  given = inputs.read_folder(folder, season, options.request(), options.finish) catch e {
+  given = inputs.read_folder(folder, season, options.request()) catch e {
     return match e {
       inputs.BadInput(bad) => io.report(1, "bigday: {system.unquoted_line(bad.message)}")
       requests.BadOption(bad) => io.report(2, "bigday: {system.unquoted_line(bad.message)}")

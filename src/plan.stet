@@ -1,7 +1,7 @@
 // The finished plan. Its claims hold whatever the search comes up with.
 import ./checklists { History }
 import ./day { Day, shortest_stay }
-import ./forecast { Forecast }
+import ./forecast { Forecast, is_on_record }
 import ./nesting
 import ./progress { Progress }
 import ./prospects
@@ -85,7 +85,7 @@ pub fn Plan.new(today: Day, forecast: Forecast, effort: Size) -> Plan {
   // A bird that's been found counts exactly one, and no stop gains by it.
   claim every species, each in result.tallies {
     if forecast.found.has(species) {
-      each.found == tally.certain and every gain in each.gains { gain == 0 }
+      each.total == tally.certain and every gain in each.gains { gain == 0 }
     }
   }
 
@@ -110,16 +110,16 @@ pub proof fn promises_are_on_record(
   effort: Size,
   i: Size,
 ) {
-  claim if Forecast(today, history, suns, tide_table, so_far) returns outlook
-      and Plan(today, outlook, effort) returns plan
+  claim if Forecast(today, history, suns, tide_table, so_far) returns forecast
+      and Plan(today, forecast, effort) returns plan
       and i < plan.stops.size {
     site = today.sites[plan.stops[i].site].key()
     (every species, each in plan.tallies {
-      each.gains[i] == 0 or forecast.is_on_record(history, site, species)
+      each.gains[i] == 0 or is_on_record(history, site, species)
     })
       and every bird in prospects.targets_at(plan.tallies, i)
-          + prospects.hanging_on(outlook, plan.stops, i) {
-            forecast.is_on_record(history, site, bird.species)
+          + prospects.hanging_on(forecast, plan.stops, i) {
+            is_on_record(history, site, bird.species)
           }
   }
 }
@@ -134,11 +134,11 @@ pub proof fn found_birds_are_not_sought(
   effort: Size,
   i: Size,
 ) {
-  claim if Forecast(today, history, suns, tide_table, so_far) returns outlook
-      and Plan(today, outlook, effort) returns plan
+  claim if Forecast(today, history, suns, tide_table, so_far) returns forecast
+      and Plan(today, forecast, effort) returns plan
       and i < plan.stops.size {
     every bird in prospects.targets_at(plan.tallies, i)
-        + prospects.hanging_on(outlook, plan.stops, i) {
+        + prospects.hanging_on(forecast, plan.stops, i) {
       not so_far.found.has(bird.species)
     }
   }

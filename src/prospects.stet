@@ -166,8 +166,8 @@ pub fn hanging_on(forecast: Forecast, stops: [Stop], stop: Size) -> List<Bird> {
   var birds = List<Bird>()
   for species, each in whole_day {
     // A bird that the stop adds nothing to can't hang on it, however the tallies round.
-    if each.gains[stop] > 0 and 5 * skipping[species].found < each.found {
-      birds.push(Bird { species, chance: each.found })
+    if each.gains[stop] > 0 and 5 * skipping[species].total < each.total {
+      birds.push(Bird { species, chance: each.total })
     }
   }
 

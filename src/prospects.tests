@@ -97,7 +97,7 @@ fn chances_after(visits: [Outing], route: [Outing]) -> List<Chance> {
     Stop { site: if stop.is_at_marsh { 0 } else { 1 }, drive: 0, watch }
   })
 
-  tallies_of(forecast, stops).map(each => each.found)
+  tallies_of(forecast, stops).map(each => each.total)
 }
 
 test "on a given route, time spent missing a bird never raises its total chance" (

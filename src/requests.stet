@@ -4,12 +4,26 @@ import ./clock
 import ./day { Day, Now, shortest_stay }
 import ./sites { Site }
 
-// The values of --now and --at, as they were typed.
-pub data Request { time: Text, site: Text }
+// What the options ask of the day, as it was typed. `finish` is the value of --finish.
+pub data Request { replan: Replan?, finish: Text? }
+
+// The values of --now and --at.
+pub data Replan { time: Text, site: Text }
 
 pub data BadOption { message: Text }
 
-pub fn Request.now_on(self, today: Day, all_sites: [Site]) -> Now {
+// Has the day start and end as the options ask.
+pub fn Request.apply_to(self, edit today: Day, all_sites: [Site]) {
+  require today.finish is none
+  claim if succeeds and @finish is some(name) {
+    today.finish is some(finish) and today.sites[finish.site].key() == sites.key_of(name)
+  }
+
+  if @replan is some(replan) { today.start_from(replan.now_on(today, all_sites)) }
+  if @finish is some(name) { set_finish(name, edit today, all_sites) }
+}
+
+fn Replan.now_on(self, today: Day, all_sites: [Site]) -> Now {
   claim if succeeds {
     result.time < today.sun.dusk
       and result.site < today.sites.size
@@ -28,12 +42,12 @@ pub fn Request.now_on(self, today: Day, all_sites: [Site]) -> Now {
   Now { time, site: site_named(@site, "--at", today, all_sites) }
 }
 
-fn Request.bad_time(self) -> BadOption {
+fn Replan.bad_time(self) -> BadOption {
   BadOption { message: "--now should be a time such as 09:30, 21:30 or 9:30 PM, not \"{@time}\"" }
 }
 
 // Has the day end at the site that --finish names.
-pub fn set_finish(name: Str, edit today: Day, all_sites: [Site]) {
+fn set_finish(name: Str, edit today: Day, all_sites: [Site]) {
   claim if succeeds {
     today.finish is some(finish) and today.sites[finish.site].key() == sites.key_of(name)
   }

@@ -32,5 +32,5 @@ test "a tally is the chance of not missing at every stop" (chances: List<Chance>
   for chance in chances { missed *= 1.0 - F64(chance) / 1e6 }
 
   // Each stop rounds down by less than a millionth.
-  expect (F64(tally_of(chances).found) - (1.0 - missed) * 1e6).abs() <= F64(chances.size)
+  expect (F64(tally_of(chances).total) - (1.0 - missed) * 1e6).abs() <= F64(chances.size)
 }
