@@ -14,6 +14,12 @@ DATE = "2027-05-15"
 NESTING = {"no": False, "Mar 1 to May 14": False, "May 16 to Feb 1": False,
            "yes": True, "May 15 to Aug 1": True, "Nov 1 to May 15": True}
 Site = collections.namedtuple("Site", "hours is_nesting birds tide checklists")
+County = collections.namedtuple("County", "sites drives almanac dusk")
+
+# A line of the itinerary. Its `kind` is Wait, Drive or Stop, and `details` are the lines below it.
+Line = collections.namedtuple("Line", "start end minutes kind site via details")
+LINE = re.compile(r"^(\d\d:\d\d)-(\d\d:\d\d) +(\d+) min  (.*)\n((?: .*\n)*)", re.M)
+ACTIVITY = re.compile(r"Wait|Stop \d+: (?P<at>.+)|Drive to (?P<to>.+?)(?: via (?P<via>.+))?")
 
 # Where a plan starts from. Each visit is a site, a start and an end.
 Start = collections.namedtuple("Start", "time site visits found")
@@ -97,7 +103,7 @@ def make_county(folder, rng, site_count, checklist_count, species_count):
         sites[name].checklists[model.Outing(date, start, length)].update(found)
         rows += [f"{outing},{bird}" for bird in found or [""]]
     write("checklists", rows)
-    return sites, drives, almanac
+    return County(sites, drives, almanac, dusk)
 
 
 def make_morning(folder, rng, sites, now, here):
@@ -114,38 +120,53 @@ def make_morning(folder, rng, sites, now, here):
     return Start(now, here, visits, list(dict.fromkeys(bird for _, bird in rows if bird)))
 
 
-def audit(printed, sites, drives, dusk, origin):
-    lines = re.findall(r"^(\d\d:\d\d)-(\d\d:\d\d) +(\d+) min  (.*)\n((?: .*\n)*)", printed, re.M)
-    now, here, last_visit, tenths = origin.time, origin.site, None, 10 * len(origin.found)
-    spent, percents, offered = collections.Counter(), collections.defaultdict(list), set(origin.found)
-    for start, end, minutes, what, details in lines:
-        start, end, minutes = minutes_of(start), minutes_of(end), int(minutes)
-        assert start == now and end == start + minutes and minutes > 0, what
-        now = end
-        spent[what.split()[0]] += minutes
-        if what.startswith("Drive"):
-            to, _, via = what.removeprefix("Drive to ").partition(" via ")
-            path = [here] + (via.split(", ") if via else []) + [to]
-            assert not any(sites[name].is_nesting for name in path), what
-            assert minutes == sum(drives.get((a, b), drives.get((b, a))) for a, b in zip(path, path[1:])), what
-            here = to
-        elif what.startswith("Stop"):
-            name = what.partition(": ")[2]
-            assert here in (None, name) or is_next_door(here, name, drives), what
-            assert last_visit != (name, start), f"{what} is one visit split in two"
-            here, last_visit = name, (name, end)
-            assert not sites[name].is_nesting, what
-            assert any(opens <= start and end <= closes for opens, closes in sites[name].hours), what
-            gain, so_far = re.search(r"\+([\d.]+) species, ([\d.]+) so far", details).groups()
-            tenths += int(gain.replace(".", ""))
-            assert tenths == int(so_far.replace(".", "")), what
-            offered |= sites[name].birds
-            for bird, percent in re.findall(r"(Bird [a-j]+) >?(\d+)%", details):
-                assert bird in sites[name].birds and bird not in origin.found, (what, bird)
-                percents[bird].append(int(percent))
+def read_itinerary(printed):
+    lines = []
+    for start, end, minutes, what, details in LINE.findall(printed):
+        activity = ACTIVITY.fullmatch(what)
+        assert activity, what
+        site, via = activity["at"] or activity["to"], activity["via"].split(", ") if activity["via"] else []
+        lines.append(Line(minutes_of(start), minutes_of(end), int(minutes), what.split()[0], site, via, details))
+    return lines
 
-    assert now == dusk
-    assert f"{spent['Stop']} watching + {spent['Drive']} driving + {spent['Wait']} waiting = {dusk - origin.time}," in printed
+
+def audit_route(printed, lines, county, origin):
+    """The lines fill the day, each drive takes its time, and each stop is allowed."""
+    now, here, last_visit, spent = origin.time, origin.site, None, collections.Counter()
+    for line in lines:
+        assert line.start == now and line.end == line.start + line.minutes and line.minutes > 0, line
+        now = line.end
+        spent[line.kind] += line.minutes
+        if line.kind == "Drive":
+            path = [here] + line.via + [line.site]
+            assert not any(county.sites[name].is_nesting for name in path), line
+            assert line.minutes == sum(listed_time(county, a, b) for a, b in zip(path, path[1:])), line
+            here = line.site
+        elif line.kind == "Stop":
+            # A drive of no minutes has no line.
+            assert here in (None, line.site) or listed_time(county, here, line.site) == 0, line
+            assert last_visit != (line.site, line.start), f"{line} is one visit split in two"
+            here, last_visit, site = line.site, (line.site, line.end), county.sites[line.site]
+            assert not site.is_nesting, line
+            assert any(opens <= line.start and line.end <= closes for opens, closes in site.hours), line
+
+    assert now == county.dusk
+    assert f"{spent['Stop']} watching + {spent['Drive']} driving + {spent['Wait']} waiting = {now - origin.time}," in printed
+
+
+def audit_totals(printed, stops, county, origin):
+    """The stops' gains add up, and no bird counts for more than one. Returns the expected species."""
+    tenths, percents, offered = 10 * len(origin.found), collections.defaultdict(list), set(origin.found)
+    for stop in stops:
+        gain, so_far = re.search(r"\+([\d.]+) species, ([\d.]+) so far", stop.details).groups()
+        tenths += int(gain.replace(".", ""))
+        assert tenths == int(so_far.replace(".", "")), stop
+        birds = county.sites[stop.site].birds
+        offered |= birds
+        for bird, percent in re.findall(r"(Bird [a-j]+) >?(\d+)%", stop.details):
+            assert bird in birds and bird not in origin.found, (stop, bird)
+            percents[bird].append(int(percent))
+
     assert f"Expected: {tenths // 10}.{tenths % 10} species" in printed
     assert tenths <= 10 * len(offered)
     for bird, shares in percents.items():
@@ -153,21 +174,20 @@ def audit(printed, sites, drives, dusk, origin):
     return tenths / 10
 
 
-def audit_found(printed, sites, origin):
+def audit_found(printed, county, origin):
     assert f"Now: {clock(origin.time)} at {origin.site}, with {len(origin.found)} species found\nExpected" in printed
     section = re.search(r"^New today .*\n((?:  .*\n)+)", printed, re.M)
-    new = [bird for bird in origin.found if not any(bird in site.birds for site in sites.values())]
+    new = [bird for bird in origin.found if not any(bird in site.birds for site in county.sites.values())]
     assert re.findall(r"Bird [a-j]+", section[1] if section else "") == new
 
 
-def audit_finish(printed, sites, dusk, origin, finish):
-    lines = re.findall(r"^(\S{5})-(\S{5}) +\d+ min  (.*)", printed, re.M)
-    start, end, what = lines[-1]
-    assert re.fullmatch(rf"Stop \d+: {finish}", what) and minutes_of(start) + 5 <= minutes_of(end) == dusk, what
+def audit_finish(printed, lines, county, origin, finish):
+    *earlier, last = lines
+    assert (last.kind, last.site) == ("Stop", finish) and last.start + 5 <= last.end == county.dusk, last
 
     # The only wait is for the site to open.
-    arrival = max([origin.time] + [minutes_of(end) for _, end, what in lines[:-1] if what != "Wait"])
-    assert minutes_of(start) == max(arrival, opening_for_dusk(sites[finish], dusk)), what
+    arrival = max([origin.time] + [line.end for line in earlier if line.kind != "Wait"])
+    assert last.start == max(arrival, opening_for_dusk(county.sites[finish], county.dusk)), last
     assert not re.search(rf"\b{finish}\b", printed.partition("Left out")[2])
 
 
@@ -175,58 +195,61 @@ def opening_for_dusk(site, dusk):
     return next((opens for opens, closes in site.hours if opens <= dusk - 5 and dusk <= closes), None)
 
 
-def drive_time(sites, drives, here, there):
+def listed_time(county, here, there):
+    return county.drives.get((here, there), county.drives.get((there, here)))
+
+
+def drive_time(county, here, there):
     """The listed time, or else the quickest chain of them that passes no nesting closure."""
-    both_ways = {(b, a): minutes for (a, b), minutes in drives.items()} | drives
-    quickest = {name: 0 if name == here else math.inf for name in sites}
-    for _ in sites:
+    both_ways = {(b, a): minutes for (a, b), minutes in county.drives.items()} | county.drives
+    quickest = {name: 0 if name == here else math.inf for name in county.sites}
+    for _ in county.sites:
         for (a, b), minutes in both_ways.items():
-            if not sites[b].is_nesting:
+            if not county.sites[b].is_nesting:
                 quickest[b] = min(quickest[b], quickest[a] + minutes)
     return both_ways.get((here, there), quickest[there])
 
 
 def can_finish(county, origin, finish):
-    sites, drives, almanac = county
-    dusk = almanac.suns[DATE][1]
-    drive = drive_time(sites, drives, origin.site, finish) if origin.site else 0
-    is_open = not sites[finish].is_nesting and opening_for_dusk(sites[finish], dusk) is not None
-    return is_open and origin.time + drive + 5 <= dusk
+    drive = drive_time(county, origin.site, finish) if origin.site else 0
+    site = county.sites[finish]
+    is_open = not site.is_nesting and opening_for_dusk(site, county.dusk) is not None
+    return is_open and origin.time + drive + 5 <= county.dusk
 
 
-def audit_chances(printed, sites, almanac, origin):
+def audit_chances(printed, stops, county, origin):
     """Works out every printed chance again, for the printed stops."""
-    stops = re.findall(r"^(\S{5})-(\S{5}) +\d+ min  Stop \d+: (.*)\n((?: .*\n)*)", printed, re.M)
-
     def with_odds(name, start, end):
-        return name, model.odds_of_visit(almanac, sites[name].tide, sites[name].checklists, start, end)
+        site = county.sites[name]
+        return name, model.odds_of_visit(county.almanac, site.tide, site.checklists, start, end)
 
-    visits = [with_odds(name, minutes_of(start), minutes_of(end)) for start, end, name, _ in stops]
+    visits = [with_odds(stop.site, stop.start, stop.end) for stop in stops]
     failed = [with_odds(*visit) for visit in origin.visits]
 
     def chances(route):
         return model.chances(route, failed, origin.found)
 
     whole_day, slack = chances(visits), ROUNDING_PER_STOP * len(stops)
-    for i, (start, end, name, details) in enumerate(stops):
+    for i, stop in enumerate(stops):
         before, after = chances(visits[:i]), chances(visits[:i + 1])
-        so_far = float(re.search(r"([\d.]+) so far", details)[1])
-        assert abs(so_far - sum(after.values())) <= 0.05 + slack * len(after), name
+        so_far = float(re.search(r"([\d.]+) so far", stop.details)[1])
+        assert abs(so_far - sum(after.values())) <= 0.05 + slack * len(after), stop
 
         gains = {bird: after[bird] - before[bird] for bird in after}
-        targets = listed_birds(details, gains, slack)
+        targets = listed_birds(stop.details, gains, slack)
         least = 0.1 if len(targets) >= 3 else 0.01
-        assert all(gains[bird] >= 0.1 - slack for bird in targets[3:]), name
+        assert all(gains[bird] >= 0.1 - slack for bird in targets[3:]), stop
         for bird in gains.keys() - targets:
             assert gains[bird] < least + slack and all(gains[bird] <= gains[each] + slack for each in targets), bird
 
-        section = re.search(rf"^  Stop {i + 1}: {name}, {start}-{end}\n((?:    .*\n)+)", printed, re.M)
+        heading = f"Stop {i + 1}: {stop.site}, {clock(stop.start)}-{clock(stop.end)}"
+        section = re.search(rf"^  {heading}\n((?:    .*\n)+)", printed, re.M)
         hanging = listed_birds(section[1] if section else "", whole_day, slack)
         skipping = chances(visits[:i] + visits[i + 1:])
         for bird, chance in whole_day.items():
             margin = min(chance / 5 - skipping[bird], chance - 0.01)
-            assert margin > -slack if bird in hanging else margin < slack, (name, bird)
-        assert set(re.findall(r"\*(Bird [a-j]+)", details)) == set(hanging) & set(targets), name
+            assert margin > -slack if bird in hanging else margin < slack, (stop, bird)
+        assert set(re.findall(r"\*(Bird [a-j]+)", stop.details)) == set(hanging) & set(targets), stop
 
 
 def listed_birds(text, chances, slack):
@@ -241,11 +264,6 @@ def listed_birds(text, chances, slack):
     return birds
 
 
-def is_next_door(here, there, drives):
-    """A drive of no minutes has no line in the itinerary."""
-    return drives.get((here, there), drives.get((there, here))) == 0
-
-
 def command(folder, origin, effort, finish):
     replan = ["--now", clock(origin.time), "--at", origin.site] if origin.site else []
     ending = ["--finish", finish] if finish else []
@@ -253,40 +271,42 @@ def command(folder, origin, effort, finish):
 
 
 def check_plan(folder, county, origin, effort, finish=None):
-    sites, drives, almanac = county
     began = os.times().children_user
     printed = subprocess.check_output(command(folder, origin, effort, finish), text=True)
     seconds = os.times().children_user - began
-    expected = audit(printed, sites, drives, almanac.suns[DATE][1], origin)
-    audit_chances(printed, sites, almanac, origin)
+    lines = read_itinerary(printed)
+    stops = [line for line in lines if line.kind == "Stop"]
+    audit_route(printed, lines, county, origin)
+    expected = audit_totals(printed, stops, county, origin)
+    audit_chances(printed, stops, county, origin)
     if origin.site:
-        audit_found(printed, sites, origin)
+        audit_found(printed, county, origin)
     if finish:
-        audit_finish(printed, sites, almanac.suns[DATE][1], origin, finish)
+        audit_finish(printed, lines, county, origin, finish)
     print(f"{folder} from {clock(origin.time)} to {finish or 'any site'}: {expected} species in {seconds:.1f} s of CPU")
-    return Outcome(expected - len(origin.found), re.findall(r"min  Stop \d+: (.*)", printed), seconds)
+    return Outcome(expected - len(origin.found), [stop.site for stop in stops], seconds)
 
 
 def check_small(seed, effort):
     """Returns the species that the whole day's plan adds, and those of a replan from any time and open site."""
     folder, rng = f"small-{seed}-{effort}", random.Random(seed)
-    sites, _, almanac = county = make_county(folder, rng, 1 + seed % 12, 80, 40)
-    open_sites = [name for name, site in sites.items() if not site.is_nesting]
+    county = make_county(folder, rng, 1 + seed % 12, 80, 40)
+    open_sites = [name for name, site in county.sites.items() if not site.is_nesting]
     if not open_sites:
         return check_plan(folder, county, MIDNIGHT, effort).species_added, 0
-    morning = make_morning(folder, rng, sites, rng.randrange(almanac.suns[DATE][1]), rng.choice(open_sites))
+    morning = make_morning(folder, rng, county.sites, rng.randrange(county.dusk), rng.choice(open_sites))
     return [check_plan(folder, county, origin, effort).species_added for origin in (MIDNIGHT, morning)]
 
 
 def check_finishes(seed):
     """Asks for each site as the finish, of a whole day and a replan. Returns whether each was planned."""
     folder, rng = f"finishes-{seed}", random.Random(seed)
-    sites, _, almanac = county = make_county(folder, rng, 2 + seed % 6, 10, 40)
+    county = make_county(folder, rng, 2 + seed % 6, 10, 40)
     origins, planned = [MIDNIGHT], []
-    if open_sites := [name for name, site in sites.items() if not site.is_nesting]:
-        now = almanac.suns[DATE][1] - rng.randint(1, rng.choice([60, 900]))
-        origins.append(make_morning(folder, rng, sites, now, rng.choice(open_sites)))
-    for origin, finish in itertools.product(origins, sites):
+    if open_sites := [name for name, site in county.sites.items() if not site.is_nesting]:
+        now = county.dusk - rng.randint(1, rng.choice([60, 900]))
+        origins.append(make_morning(folder, rng, county.sites, now, rng.choice(open_sites)))
+    for origin, finish in itertools.product(origins, county.sites):
         planned.append(can_finish(county, origin, finish))
         if planned[-1]:
             check_plan(folder, county, origin, 1, finish)
@@ -298,11 +318,11 @@ def check_finishes(seed):
 
 def check_lifetime():
     folder, rng = "lifetime", random.Random(0)
-    sites, _, _ = county = make_county(folder, rng, 150, 20_000, 300)
+    county = make_county(folder, rng, 150, 20_000, 300)
     whole_day = check_plan(folder, county, MIDNIGHT, 10)
     assert whole_day.species_added > 200
 
-    morning = make_morning(folder, rng, sites, minutes_of("09:30"), whole_day.sites_visited[0])
+    morning = make_morning(folder, rng, county.sites, minutes_of("09:30"), whole_day.sites_visited[0])
     replan = check_plan(folder, county, morning, 10)
     assert len(morning.found) + replan.species_added > 200
     assert replan.cpu_seconds <= whole_day.cpu_seconds
