@@ -42,7 +42,7 @@ route. Those birds are listed again after the itinerary.
 2. Replace the rows of its files with your own. They're CSV files in UTF-8, and any extra columns are
    ignored. Write a date as `2027-05-15`, and a time as `17:30` or `5:30 PM`, by the local clock.
 3. Run `tmp/bigday my-day --date 2027-05-15`, with the date of your big day.
-4. Read "Left out" at the end, since a misspelled site or a forgotten drive shows up there.
+4. Read "Left out" at the end, which says what the plan couldn't use, and why.
 
 **sites.csv** lists the places that you might visit.
 
@@ -62,7 +62,8 @@ nothing. If the tide matters at a site, put the one that you usually go at under
     Heron Marsh,2026-05-07,06:10,60,Marsh Wren; Mallard; Sora (2 heard)
 
 Put `;` between species, and not commas, or else give each species a row. A count or a remark goes in
-parentheses after the whole name. You can also use eBird's "My Data" export as it is.
+parentheses after the whole name. eBird's "My Data" export works too, if sites.csv uses its names for
+your sites.
 
 **drives.csv** has your driving times.
 
