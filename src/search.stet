@@ -51,7 +51,8 @@ pub fn best_wishes(today: Day, forecast: Forecast, effort: Size) -> List<Wish> {
   best?.wishes else []
 }
 
-// One search, of one district's region, in one pass.
+// One search, of one district's region, in one pass. What it does in each round is inline, for
+// speed.
 data Attempt { today: read Day, forecast: read Forecast, district: read District, pass: Pass }
 
 // The first tenth of an attempt's rounds are for settling in its district, and the rest are free.
@@ -84,14 +85,19 @@ fn Attempt.anneal(self, start: [Stop], effort: Size, seed: u64) -> Candidate {
 }
 
 // Settling adds only the district's own sites, so that it's seen at its best before it's left.
-fn Attempt.vary(self, stops: [Stop], phase: Phase, edit rng: Rng) -> List<Wish> {
+inline fn Attempt.vary(self, stops: [Stop], phase: Phase, edit rng: Rng) -> List<Wish> {
   region = if phase == :settling { @district.nearby } else { @district.whole }
   moves.vary(region, @today, @forecast, stops, edit rng)
 }
 
 // Settling pays for the stop at a finish, but overlooks its birds. They could outweigh the first
 // few stops anywhere else, and keep the route from ever setting out.
-fn Attempt.judge(self, take wishes: List<Wish>, phase: Phase, edit scorer: Scorer) -> Candidate {
+inline fn Attempt.judge(
+  self,
+  take wishes: List<Wish>,
+  phase: Phase,
+  edit scorer: Scorer,
+) -> Candidate {
   var stops = route.lay_out(@today, wishes)
   cost = cost_of(stops)
   if phase == :settling { stops.retain(stop => not route.is_finish(@today, stop)) }
@@ -100,13 +106,13 @@ fn Attempt.judge(self, take wishes: List<Wish>, phase: Phase, edit scorer: Score
 }
 
 // The stop at a finish is no call in the district, since every route has it.
-fn Attempt.may_follow(self, stops: [Stop]) -> Bool {
+inline fn Attempt.may_follow(self, stops: [Stop]) -> Bool {
   not @pass.must_call_in_district
     or stops.any(stop => @district.nearby.has(stop.site) and not route.is_finish(@today, stop))
 }
 
 // A loss is sometimes accepted too, more often the smaller it is and the hotter the search.
-fn accepts(gain: F64, temperature: F64, edit rng: Rng) -> Bool {
+inline fn accepts(gain: F64, temperature: F64, edit rng: Rng) -> Bool {
   gain >= 0.0 or rng.chance((gain / temperature).exp())
 }
 
